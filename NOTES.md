@@ -1,0 +1,28 @@
+# Notes
+
+## Open questions
+- **What if a contradiction has no conflicting pair?** The spec promises one, but it needn't exist.
+  An identification can be impossible alone, as when the animal isn't in the log. And once an animal
+  visits the yard twice, three identifications can contradict each other though any two agree. The
+  service reports an impossible one alone, else a pair whenever there is one, else a group in which
+  every picture is needed for the contradiction.
+- **Does an identification name every animal in the yard?** Taken as no: it says that the named
+  animals were there, and another may have been out of frame. That assigns fewer pictures, and none
+  on a guess. An automatic assignment names every animal in the yard.
+- **Does review hold back a whole gallery, or only its doubtful pictures?** Both. Staff publish a
+  day, which is refused while any of its pictures is doubtful. A picture that becomes doubtful
+  afterward leaves the galleries until it's reviewed.
+- **Where does a camera's timestamp come from?** The uploader sends it beside the file. The service
+  doesn't read EXIF data.
+- **Can a clock drift?** Taken as no: a camera has one offset for the whole day. If its clock is set
+  during the day, add it as a second camera.
+
+## Rules that must always hold
+1. A picture is assigned automatically only if every clock offset that fits the identifications
+   gives the same animals. If no offset fits, nothing from that camera is assigned automatically.
+2. When identifications contradict each other, we're shown which, and those really do conflict.
+3. Correcting the log changes the automatic assignments at once, and never changes a person's choice.
+4. The adoption site never gets a doubtful picture, another animal's picture, or a picture from a
+   day that staff haven't published.
+5. Only staff can overrule someone else's choice, or change a published day.
+6. An upload that was acknowledged isn't lost, and sending it again doesn't make a second picture.
