@@ -1,6 +1,13 @@
 // Who may do what. Everyone works for one shelter, and a role includes those below it.
 import json { Json }
+import server/verbs
 
-// A role's position is what's saved in an account, so don't reorder these.
+// A role's position is what's saved in an account, so don't reorder these. `site` is the adoption
+// site, and `volunteer` is a handler or a photographer.
 pub type Role = site | volunteer | staff | admin
 pub Role is Json
+
+// A caller who is a volunteer or on the staff.
+pub type Volunteer = verbs.HasRole<Text, 1>
+
+expect Int(Role.volunteer) == 1

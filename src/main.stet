@@ -12,6 +12,8 @@ import ./accounts
 import ./animals
 import ./state { database }
 
+const store_options = saved_state.Options { members: members.Options { max_members: 5_000 } }
+
 fn add_routes(edit router: http.Router<Text>) {
   accounts.add_routes(edit router)
   animals.add_routes(edit router)
@@ -30,7 +32,7 @@ pub fn main() {
 
   // Check the settings first, since opening the data may upgrade it, and that can't be undone.
   http_config.validate(host)
-  with saved_state.Store = database.open() {
+  with saved_state.Store = database.open(store_options) {
     members.add_admin_from_env("ADMIN_NAME", "ADMIN_PASSWORD", database, role: Int(Role.admin))
     cores.each(config.core_count(port), _ => {
       http.serve(

@@ -18,3 +18,14 @@ pub fn created_id(reply: Reply) -> Text {
   expect reply.status() == 201
   reply.text_at("id")
 }
+
+pub fn add_account(by: TestClient, name: Str, role: Str) -> Reply {
+  form = json.object().put("name", name).put("password", "{name} password").put("role", role)
+  by.post("/accounts", form.finish())
+}
+
+// Has the admin add someone, who then logs in.
+pub fn person(name: Str, role: Str) -> TestClient {
+  expect add_account(log_in("admin"), name, role).status() == 201
+  log_in(name)
+}
