@@ -1,0 +1,66 @@
+// The handlers' log for one day, which says who was in the yard when.
+import time
+import ./spans { Span, covers }
+
+// A reading of the handlers' clock or of a camera's, in milliseconds since 1970.
+pub type Instant = Int where time.min_millis <= it <= time.max_millis
+
+// Far later than any Instant.
+const end_of_time = 1 << 60
+
+// An animal is in the yard from `entered` up to `left`, and not at `left` itself. A stay without
+// `left` is open: the log doesn't say when it ended.
+pub data Stay { animal: Text, entered: Instant, left: Instant? }
+  where entered < (left else end_of_time)
+
+// When the animal may have been in the yard.
+fn Stay.span(self) -> Span { Span { from: @entered, until: @left else end_of_time } }
+
+// An animal can't enter the yard while it's already there.
+pub fn Stay.clashes_with(self, other: Stay) -> Bool {
+  @animal == other.animal and spans.find_common([@span()], [other.span()]) is not none
+}
+
+pub spec fn is_in_yard(log: [Stay], animal: Str, at: Int) -> Bool {
+  any stay in log {
+    stay.animal == animal and stay.entered <= at < (stay.left else end_of_time)
+  }
+}
+
+// Whether a stay that's still open had begun by then.
+pub spec fn is_unfinished(log: [Stay], at: Int) -> Bool {
+  any stay in log { stay.left is none and stay.entered <= at < end_of_time }
+}
+
+pub spec fn is_listed(times: Map<Text, List<Span>>, animal: Str, at: Int) -> Bool {
+  times.get(animal) is some(stays) and covers(stays, at)
+}
+
+// The log, arranged for asking about many pictures.
+pub type Yard {
+  pub readonly log: List<Stay>,
+  pub readonly times: Map<Text, List<Span>>,  // by animal
+  pub readonly open_times: List<Span>,
+}
+  claim every animal: Text, at: Int {
+    is_listed(@times, animal, at) == is_in_yard(@log, animal, at)
+  }
+  claim every at: Int { covers(@open_times, at) == is_unfinished(@log, at) }
+
+pub fn Yard.new(log: [Stay]) -> Yard {
+  claim result.log == log
+
+  var times = Map<Text, List<Span>>(), open_times = List<Span>()
+  for done, stay in log {
+    invariant every animal: Text, at: Int {
+      is_listed(times, animal, at) == is_in_yard(log[..done], animal, at)
+    }
+
+    invariant every at: Int { covers(open_times, at) == is_unfinished(log[..done], at) }
+
+    times.get_or_insert(stay.animal, []).push(stay.span())
+    if stay.left is none { open_times.push(stay.span()) }
+  }
+
+  Yard { log: copy log, times, open_times }
+}
