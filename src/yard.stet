@@ -64,3 +64,9 @@ pub fn Yard.new(log: [Stay]) -> Yard {
 
   Yard { log: copy log, times, open_times }
 }
+
+pub fn Yard.times_of(self, animal: Str) -> [Span] {
+  claim every at: Int { covers(result, at) == is_in_yard(@log, animal, at) }
+
+  @times.get(animal) else []
+}

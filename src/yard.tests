@@ -1,4 +1,4 @@
-fn stay(animal: Str, entered: Instant, left: Instant?) -> Stay { Stay { animal, entered, left } }
+import ./samples { stay }
 
 test "the log is grouped by animal, whatever its order" {
   yard = Yard([stay("rex", 50, none), stay("bo", 10, 20), stay("rex", 0, 10)])

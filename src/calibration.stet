@@ -1,0 +1,61 @@
+// What the hand-identified pictures say about one camera's clock. An offset is the number of
+// milliseconds to add to the camera's timestamps to get the handlers' time.
+import ./spans { Span, covers }
+import ./yard { Instant, Stay, Yard, is_in_yard }
+
+// A hand-identified picture. Others may have been in the yard too, out of frame.
+pub data Sighting { photo: Text, taken: Instant, animals: List<Text> } where not animals.is_empty()
+
+pub spec fn fits(log: [Stay], sighting: Sighting, offset: Int) -> Bool {
+  every animal in sighting.animals { is_in_yard(log, animal, sighting.taken + offset) }
+}
+
+pub spec fn fits_all(log: [Stay], sightings: [Sighting], offset: Int) -> Bool {
+  every sighting in sightings { fits(log, sighting, offset) }
+}
+
+// Wider than the gap between any two times, so it rules nothing out.
+const widest = 1 << 61
+
+// An animal that visits twice allows two spans of offsets, so what's left needn't be one span.
+pub fn fitting_offsets(yard: Yard, sightings: [Sighting]) -> List<Span> {
+  claim if not sightings.is_empty() {
+    every offset: Int {
+      covers(result, offset) == fits_all(yard.log, sightings, offset)
+    }
+  }
+
+  claim if sightings.is_empty() { covers(result, 0) }
+
+  var offsets: List<Span> = [Span { from: -widest, until: widest }]
+  for done, sighting in sightings {
+    invariant every offset: Int {
+      covers(offsets, offset)
+        == (-widest <= offset < widest and fits_all(yard.log, sightings[..done], offset))
+    }
+
+    offsets = narrowed(offsets, yard, sighting)
+  }
+
+  offsets
+}
+
+fn narrowed(offsets: [Span], yard: Yard, sighting: Sighting) -> List<Span> {
+  claim every offset: Int {
+    covers(result, offset) == (covers(offsets, offset) and fits(yard.log, sighting, offset))
+  }
+
+  var left = copy offsets
+  for done, animal in sighting.animals {
+    invariant every offset: Int {
+      covers(left, offset)
+        == (covers(offsets, offset) and every earlier in sighting.animals[..done] {
+          is_in_yard(yard.log, earlier, sighting.taken + offset)
+        })
+    }
+
+    left = spans.intersection(left, spans.shifted(yard.times_of(animal), -sighting.taken))
+  }
+
+  left
+}

@@ -1,0 +1,24 @@
+import ./samples { seen, stay }
+
+fn offsets(log: [Stay], sightings: [Sighting]) -> List<(Int, Int)> {
+  fitting_offsets(Yard(log), sightings).map(span => (span.from, span.until))
+}
+
+test "each identification narrows the offset" {
+  log = [stay("rex", 0, 100), stay("bo", 100, 200)]
+  expect offsets(log, [seen(1090, ["rex"])]) == [(-1090, -990)]
+  expect offsets(log, [seen(1090, ["rex"]), seen(1110, ["bo"])]) == [(-1010, -990)]
+}
+
+test "an animal that visits twice leaves two spans, and not the gap between them" {
+  log = [stay("rex", 0, 10), stay("rex", 50, 60)]
+  expect offsets(log, [seen(0, ["rex"])]) == [(0, 10), (50, 60)]
+}
+
+test "animals in one picture were in the yard together" {
+  log = [stay("rex", 0, 100), stay("bo", 80, 200), stay("cy", 100, 120)]
+  expect offsets(log, [seen(0, ["rex", "bo"])]) == [(80, 100)]
+  expect offsets(log, [seen(0, ["rex", "cy"])]).is_empty()
+}
+
+expect offsets([stay("rex", 0, 10)], [seen(5, ["not logged"])]).is_empty()
