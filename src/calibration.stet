@@ -1,6 +1,6 @@
 // What the hand-identified pictures say about one camera's clock. An offset is the number of
 // milliseconds to add to the camera's timestamps to get the handlers' time.
-import ./spans { Span, covers }
+import ./spans { Span, Spans }
 import ./yard { Instant, Stay, Yard, is_in_yard }
 
 // A hand-identified picture. Others may have been in the yard too, out of frame.
@@ -18,19 +18,17 @@ pub spec fn fits_all(log: [Stay], sightings: [Sighting], offset: Int) -> Bool {
 const widest = 1 << 61
 
 // An animal that visits twice allows two spans of offsets, so what's left needn't be one span.
-pub fn fitting_offsets(yard: Yard, sightings: [Sighting]) -> List<Span> {
+pub fn fitting_offsets(yard: Yard, sightings: [Sighting]) -> Spans {
   claim if not sightings.is_empty() {
-    every offset: Int {
-      covers(result, offset) == fits_all(yard.log, sightings, offset)
-    }
+    every offset: Int { result.has(offset) == fits_all(yard.log, sightings, offset) }
   }
 
-  claim if sightings.is_empty() { covers(result, 0) }
+  claim if sightings.is_empty() { result.has(0) }
 
-  var offsets: List<Span> = [Span { from: -widest, until: widest }]
+  var offsets = Spans.of(Span { from: -widest, until: widest })
   for done, sighting in sightings {
     invariant every offset: Int {
-      covers(offsets, offset)
+      offsets.has(offset)
         == (-widest <= offset < widest and fits_all(yard.log, sightings[..done], offset))
     }
 
@@ -40,21 +38,21 @@ pub fn fitting_offsets(yard: Yard, sightings: [Sighting]) -> List<Span> {
   offsets
 }
 
-fn narrowed(offsets: [Span], yard: Yard, sighting: Sighting) -> List<Span> {
+fn narrowed(offsets: Spans, yard: Yard, sighting: Sighting) -> Spans {
   claim every offset: Int {
-    covers(result, offset) == (covers(offsets, offset) and fits(yard.log, sighting, offset))
+    result.has(offset) == (offsets.has(offset) and fits(yard.log, sighting, offset))
   }
 
   var left = copy offsets
   for done, animal in sighting.animals {
     invariant every offset: Int {
-      covers(left, offset)
-        == (covers(offsets, offset) and every earlier in sighting.animals[..done] {
+      left.has(offset)
+        == (offsets.has(offset) and every earlier in sighting.animals[..done] {
           is_in_yard(yard.log, earlier, sighting.taken + offset)
         })
     }
 
-    left = spans.intersection(left, spans.shifted(yard.times_of(animal), -sighting.taken))
+    left = left.intersection(yard.times_of(animal).shifted(-sighting.taken))
   }
 
   left

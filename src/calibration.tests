@@ -1,7 +1,7 @@
 import ./samples { seen, stay }
 
 fn offsets(log: [Stay], sightings: [Sighting]) -> List<(Int, Int)> {
-  fitting_offsets(Yard(log), sightings).map(span => (span.from, span.until))
+  fitting_offsets(Yard(log), sightings).list.map(span => (span.from, span.until))
 }
 
 test "each identification narrows the offset" {
@@ -22,3 +22,8 @@ test "animals in one picture were in the yard together" {
 }
 
 expect offsets([stay("rex", 0, 10)], [seen(5, ["not logged"])]).is_empty()
+
+test "stays that overlap don't multiply the spans" {
+  log = List.filled_by(100, i => stay("rex", i, 200))
+  expect offsets(log, List.filled(100, seen(0, ["rex"]))) == [(0, 200)]
+}

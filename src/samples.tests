@@ -2,7 +2,9 @@
 import ./calibration { Sighting }
 import ./yard { Instant, Stay }
 
-pub fn stay(animal: Str, entered: Instant, left: Instant?) -> Stay { Stay { animal, entered, left } }
+pub fn stay(animal: Str, entered: Instant, left: Instant?) -> Stay {
+  Stay { animal, entered, left }
+}
 
 pub fn seen(taken: Instant, animals: List<Text>) -> Sighting {
   Sighting { photo: "at {taken}", taken, animals }

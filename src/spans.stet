@@ -3,88 +3,150 @@
 // The numbers from `from` up to `until`, which is left out.
 pub data Span { from: Int, until: Int } where from < until
 
-pub spec fn covers(spans: [Span], at: Int) -> Bool {
+spec fn covers(spans: [Span], at: Int) -> Bool {
   any span in spans { span.from <= at < span.until }
 }
 
-pub fn shifted(spans: [Span], amount: Int) -> List<Span> {
-  claim every at: Int { covers(result, at) == covers(spans, at - amount) }
-  claim result.size == spans.size
-
-  spans.map(span => Span { from: span.from + amount, until: span.until + amount })
+// Each span ends before the next begins. That allows a binary search, and keeps an intersection
+// from having more spans than its two sides together.
+spec fn are_apart(spans: [Span]) -> Bool {
+  every j in 0..spans.size {
+    every i in 0..j { spans[i].until < spans[j].from }
+  }
 }
 
-fn Span.meets(self, other: Span) -> Bool { @from < other.until and other.from < @until }
+pub type Spans { pub readonly list: List<Span> = [] }
+  claim are_apart(@list)
 
-pub fn intersection(left: [Span], right: [Span]) -> List<Span> {
-  claim every at: Int {
-    covers(result, at) == (covers(left, at) and covers(right, at))
-  }
+pub spec fn Spans.has(self, at: Int) -> Bool { covers(@list, at) }
 
-  var common = List<Span>()
-  for i, a in left {
-    invariant every at: Int {
-      covers(common, at) == (covers(left[..i], at) and covers(right, at))
-    }
+pub fn Spans.new() -> Spans {
+  claim every at: Int { not result.has(at) }
 
-    for j, b in right {
-      invariant every at: Int {
-        covers(common, at)
-          == ((covers(left[..i], at) and covers(right, at))
-            or (a.from <= at < a.until and covers(right[..j], at)))
-      }
-
-      if a.meets(b) {
-        common.push(Span { from: max(a.from, b.from), until: min(a.until, b.until) })
-      }
-    }
-  }
-
-  common
+  Spans {}
 }
 
-// Returns a number that both sets have.
-pub fn find_common(left: [Span], right: [Span]) -> Int? {
-  claim if result is some(at) { covers(left, at) and covers(right, at) }
+pub fn Spans.of(span: Span) -> Spans {
+  claim every at: Int { result.has(at) == (span.from <= at < span.until) }
+
+  Spans { list: [span] }
+}
+
+// Returns the least number, or none if the set is empty.
+pub fn Spans.first(self) -> Int? {
+  claim if result is some(least) {
+    @has(least) and every at: Int {
+      if @has(at) { least <= at }
+    }
+  }
+
   claim if result is none {
-    every at: Int { not (covers(left, at) and covers(right, at)) }
+    every at: Int { not @has(at) }
   }
 
-  for a in left {
-    for b in right {
-      if a.meets(b) { return max(a.from, b.from) }
+  @list.first()?.from
+}
+
+pub fn Spans.add(edit self, added: Span) {
+  claim every at: Int {
+    @has(at) == ((old self).has(at) or added.from <= at < added.until)
+  }
+
+  // The spans from `start` up to `end` overlap or touch the new one, so they merge with it.
+  start = @list.partition_point(span => span.until < added.from)
+  end = @list.partition_point(span => span.from <= added.until)
+  merged = if start < end {
+    Span { from: min(added.from, @list[start].from), until: max(added.until, @list[end - 1].until) }
+  } else {
+    added
+  }
+
+  @list = @list[..start] + [merged] + @list[end..]
+}
+
+pub fn Spans.shifted(self, amount: Int) -> Spans {
+  claim every at: Int { result.has(at) == @has(at - amount) }
+
+  Spans { list: @list.map(span => Span { from: span.from + amount, until: span.until + amount }) }
+}
+
+pub fn Spans.intersection(self, other: Spans) -> Spans {
+  claim every at: Int { result.has(at) == (@has(at) and other.has(at)) }
+
+  var common = List<Span>(), i = 0, j = 0
+  while i < @list.size and j < other.list.size {
+    invariant 0 <= i <= @list.size and 0 <= j <= other.list.size
+    invariant are_apart(common)
+    invariant if i < @list.size and j < other.list.size {
+      every span in common { span.until < max(@list[i].from, other.list[j].from) }
+    }
+
+    invariant every at: Int {
+      (@has(at) and other.has(at))
+        == (covers(common, at) or (covers(@list[i..], at) and covers(other.list[j..], at)))
+    }
+
+    (a, b) = (@list[i], other.list[j])
+    (from, until) = (max(a.from, b.from), min(a.until, b.until))
+    if from < until { common.push(Span { from, until }) }
+    if a.until <= b.until { i += 1 } else { j += 1 }
+  }
+
+  Spans { list: common }
+}
+
+// Returns the part of the first span that reaches `start` or beyond.
+fn Spans.span_from(self, start: Int) -> Span? {
+  claim if result is some(span) {
+    start <= span.from and @has(span.from) and every at: Int {
+      if start <= at < span.until { @has(at) == (span.from <= at) }
     }
   }
 
-  none
-}
-
-// Returns a number that `inner` has and `outer` lacks.
-pub fn find_outside(inner: [Span], outer: [Span]) -> Int? {
-  claim if result is some(at) { covers(inner, at) and not covers(outer, at) }
   claim if result is none {
     every at: Int {
-      if covers(inner, at) { covers(outer, at) }
+      if start <= at { not @has(at) }
     }
   }
 
-  for i, span in inner {
-    invariant every at: Int {
-      if covers(inner[..i], at) { covers(outer, at) }
-    }
+  span = try @list.get(@list.partition_point(each => each.until <= start))
+  Span { from: max(span.from, start), until: span.until }
+}
 
-    // It may take several spans that touch to cover this one.
-    var reached = span.from
-    while reached < span.until {
-      invariant span.from <= reached
-      invariant every at: Int {
-        if span.from <= at < reached { covers(outer, at) }
-      }
+// Returns a number that both sets have. It's quickest if `other` is the smaller one.
+pub fn Spans.find_common(self, other: Spans) -> Int? {
+  claim if result is some(at) { @has(at) and other.has(at) }
+  claim if result is none {
+    every at: Int { not (@has(at) and other.has(at)) }
+  }
 
-      next = outer.first_where(each => each.from <= reached < each.until) else return reached
-      reached = next.until
-    }
+  for done, span in other.list {
+    invariant every at: Int { not (@has(at) and covers(other.list[..done], at)) }
+
+    if @span_from(span.from) is some(next) and next.from < span.until { return next.from }
   }
 
   none
+}
+
+// Returns a number that this set has and `other` lacks. It takes a step for each span of `other`.
+pub fn Spans.find_outside(self, other: Spans) -> Int? {
+  claim if result is some(at) { @has(at) and not other.has(at) }
+  claim if result is none {
+    every at: Int {
+      if @has(at) { other.has(at) }
+    }
+  }
+
+  var next = try @first()
+  loop {
+    invariant @has(next)
+    invariant every at: Int {
+      if at < next and @has(at) { other.has(at) }
+    }
+
+    cover = other.span_from(next) else return next
+    if cover.from > next { return next }
+    next = (try @span_from(cover.until)).from
+  }
 }

@@ -1,17 +1,26 @@
-fn span(from: Int, until: Int) -> Span { Span { from, until } }
+fn set(pairs: [(Int, Int)]) -> Spans {
+  var spans = Spans()
+  for (from, until) in pairs { spans.add(Span { from, until }) }
+  spans
+}
 
-expect shifted([span(0, 5), span(8, 9)], -3) == [span(-3, 2), span(5, 6)]
-expect intersection([span(0, 5), span(8, 12)], [span(3, 10)]) == [span(3, 5), span(8, 10)]
+expect set([(0, 5), (8, 9)]).shifted(-3) == set([(-3, 2), (5, 6)])
+expect set([(0, 5), (8, 12)]).intersection(set([(3, 10)])) == set([(3, 5), (8, 10)])
+
+test "spans that overlap or touch are merged" {
+  merged = set([(20, 30), (5, 9), (0, 5), (1, 2), (0, 5), (8, 11)])
+  expect merged.list == [Span { from: 0, until: 11 }, Span { from: 20, until: 30 }]
+}
 
 test "spans that only touch have nothing in common" {
-  expect intersection([span(0, 5)], [span(5, 9)]).is_empty()
-  expect find_common([span(0, 5)], [span(5, 9)]) is none
-  expect find_common([span(0, 6)], [span(5, 9)]) == 5
+  expect set([(0, 5)]).intersection(set([(5, 9)])).first() is none
+  expect set([(0, 5)]).find_common(set([(5, 9)])) is none
+  expect set([(0, 6)]).find_common(set([(5, 9)])) == 5
 }
 
 test "spans that touch cover what lies across them, in any order" {
-  expect find_outside([span(2, 8)], [span(5, 9), span(0, 5)]) is none
-  expect find_outside([span(2, 8)], [span(6, 9), span(0, 5)]) == 5
-  expect find_outside([span(2, 8)], []) == 2
-  expect find_outside([], []) is none
+  expect set([(2, 8)]).find_outside(set([(5, 9), (0, 5)])) is none
+  expect set([(2, 8)]).find_outside(set([(6, 9), (0, 5)])) == 5
+  expect set([(2, 8)]).find_outside(set([])) == 2
+  expect set([]).find_outside(set([])) is none
 }
