@@ -1,0 +1,132 @@
+// Decides whether the evidence is enough to assign a picture, and to whom.
+import json { Json }
+import ./calibration { Sighting, fits_all }
+import ./spans { Spans }
+import ./yard { Instant, Stay, Yard, is_in_yard, is_listed, is_unfinished }
+
+// Why a picture is left for review.
+pub type Doubt =
+  | no_evidence    // None of its camera's pictures has been identified.
+  | contradiction  // No offset fits its camera's identifications.
+  | open_visit     // It may be from after an animal entered whose leaving isn't logged.
+  | ambiguous      // Two offsets that fit give different animals.
+  | empty_yard     // Every offset that fits gives nobody, so the log may have a gap.
+
+pub Doubt is Json
+
+pub type Verdict = certain(List<Text>) | doubtful(Doubt)
+
+// All that's known about one camera on one day.
+pub type Evidence {
+  pub readonly yard: Frozen<Yard>,
+  pub readonly sightings: List<Sighting>,
+  pub readonly offsets: Spans,
+}
+  claim if not @sightings.is_empty() {
+    every offset: Int {
+      @offsets.has(offset) == fits_all(@yard.log, @sightings, offset)
+    }
+  }
+
+pub fn Evidence.new(take yard: Frozen<Yard>, take sightings: List<Sighting>) -> Evidence {
+  claim result.yard.log == (old yard).log and result.sightings == old sightings
+
+  offsets = calibration.fitting_offsets(yard, sightings)
+  Evidence { yard, sightings, offsets }
+}
+
+spec fn Evidence.allows(self, offset: Int) -> Bool { fits_all(@yard.log, @sightings, offset) }
+
+pub fn Evidence.verdict(self, taken: Instant) -> Verdict {
+  // Some offset fits, and each that does gives exactly these animals.
+  claim if result is :certain(animals) {
+    not animals.is_empty()
+      and not @sightings.is_empty()
+      and any offset: Int { @allows(offset) }
+      and every offset: Int, animal: Text {
+        if @allows(offset) {
+          animals.has(animal) == is_in_yard(@yard.log, animal, taken + offset)
+        }
+      }
+  }
+
+  // A handler who forgets to log an exit doesn't put that animal in all the later pictures.
+  claim if result is :certain(_) {
+    every offset: Int {
+      if @allows(offset) { not is_unfinished(@yard.log, taken + offset) }
+    }
+  }
+
+  // No picture is sent for review without cause.
+  claim if result is :doubtful(doubt) { @has_cause(doubt, taken) }
+
+  if @sightings.is_empty() { return :doubtful(:no_evidence) }
+  if @offsets.first() is none { return :doubtful(:contradiction) }
+
+  moments = @offsets.shifted(taken)
+  if moments.find_common(@yard.open_times) is some(at) {
+    prove @allows(at - taken)
+    return :doubtful(:open_visit)
+  }
+
+  var present = List<Text>()
+  for animal, stays in @yard.times {
+    invariant every done: Text, at: Int {
+      if moments.has(at) {
+        present.has(done) == (not _rest.has(done) and is_listed(@yard.times, done, at))
+      }
+    }
+
+    inside = moments.find_common(stays) else continue
+    if moments.find_outside(stays) is some(outside) {
+      prove @allows(inside - taken) and @allows(outside - taken)
+      return :doubtful(:ambiguous)
+    }
+
+    present.push(animal)
+  }
+
+  if present.is_empty() { :doubtful(:empty_yard) } else { :certain(present) }
+}
+
+spec fn Evidence.has_cause(self, doubt: Doubt, taken: Int) -> Bool {
+  log = @yard.log
+  match doubt {
+    :no_evidence => @sightings.is_empty()
+    :contradiction => every offset: Int { not @allows(offset) }
+    :open_visit => any offset: Int { @allows(offset) and is_unfinished(log, taken + offset) }
+    :ambiguous => any one: Int, other: Int, animal: Text {
+      @allows(one)
+        and @allows(other)
+        and is_in_yard(log, animal, taken + one)
+        and not is_in_yard(log, animal, taken + other)
+    }
+    :empty_yard => every offset: Int, animal: Text {
+      if @allows(offset) { not is_in_yard(log, animal, taken + offset) }
+    }
+  }
+}
+
+// The animals that were in the yard under some offset that fits, as a hint for a reviewer.
+pub fn Evidence.candidates(self, taken: Instant) -> List<Text> {
+  if @sightings.is_empty() { return [] }
+  moments = @offsets.shifted(taken)
+  @yard.times.filter_map((animal, stays) => {
+    _ = try moments.find_common(stays)
+    copy animal
+  })
+}
+
+// The harm that must never happen. If the handlers and those who identified pictures told the
+// truth, then whatever the camera's real error is, no picture goes to an animal that wasn't there.
+pub proof fn never_the_wrong_animal(evidence: Evidence, real_offset: Int, taken: Instant) {
+  require every sighting in evidence.sightings {
+    every animal in sighting.animals {
+      is_in_yard(evidence.yard.log, animal, sighting.taken + real_offset)
+    }
+  }
+
+  claim if evidence.verdict(taken) is :certain(animals) {
+    every animal in animals { is_in_yard(evidence.yard.log, animal, taken + real_offset) }
+  }
+}
