@@ -17,6 +17,10 @@ pub spec fn fits_all(log: [Stay], sightings: [Sighting], offset: Int) -> Bool {
 // Wider than the gap between any two times, so it rules nothing out.
 const widest = 1 << 61
 
+pub spec fn is_offset(offset: Int) -> Bool { -widest <= offset < widest }
+
+pub fn every_offset() -> Spans { Spans.of(Span { from: -widest, until: widest }) }
+
 // An animal that visits twice allows two spans of offsets, so what's left needn't be one span.
 pub fn fitting_offsets(yard: Yard, sightings: [Sighting]) -> Spans {
   claim if not sightings.is_empty() {
@@ -25,11 +29,10 @@ pub fn fitting_offsets(yard: Yard, sightings: [Sighting]) -> Spans {
 
   claim if sightings.is_empty() { result.has(0) }
 
-  var offsets = Spans.of(Span { from: -widest, until: widest })
+  var offsets = every_offset()
   for done, sighting in sightings {
     invariant every offset: Int {
-      offsets.has(offset)
-        == (-widest <= offset < widest and fits_all(yard.log, sightings[..done], offset))
+      offsets.has(offset) == (is_offset(offset) and fits_all(yard.log, sightings[..done], offset))
     }
 
     offsets = narrowed(offsets, yard, sighting)
