@@ -12,3 +12,19 @@ test "two animals may share a name, but each needs one" {
     expect anonymous().post("/animals", named("Rex")).status() == 401
   })
 }
+
+test "staff rename an animal, and the site lists them in pages" {
+  with_server(() => {
+    (admin, site) = (log_in("admin"), scenes.person("site", "site"))
+    rex = created_id(admin.post("/animals", named("Rx")))
+    expect site.put("/animals/{rex}", named("Rex")).status() == 403
+    expect admin.put("/animals/{rex}", named("Rex")).status() == 200
+    expect admin.put("/animals/nobody", named("Rex")).status() == 404
+    _ = created_id(admin.post("/animals", named("Bo")))
+
+    first = site.get("/animals?limit=1")
+    second = site.get("/animals?limit=1&from={first.text_at("next")}")
+    expect [first, second].map(page => page.text_at("animals.0.name")).sorted() == ["Bo", "Rex"]
+    expect not second.body.contains("next")
+  })
+}

@@ -10,6 +10,7 @@ import server/saved_state
 import ./access { Role }
 import ./accounts
 import ./animals
+import ./days
 import ./state { database }
 
 const store_options = saved_state.Options { members: members.Options { max_members: 5_000 } }
@@ -17,6 +18,7 @@ const store_options = saved_state.Options { members: members.Options { max_membe
 fn add_routes(edit router: http.Router<Text>) {
   accounts.add_routes(edit router)
   animals.add_routes(edit router)
+  days.add_routes(edit router)
   router.health("/healthz", () => true)
 }
 
