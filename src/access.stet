@@ -1,6 +1,9 @@
 // Who may do what. Everyone works for one shelter, and a role includes those below it.
+import error
 import json { Json }
+import server/saved_state { Tx }
 import server/verbs
+import ./state { State }
 
 // A role's position is what's saved in an account, so don't reorder these. `site` is the adoption
 // site, and `volunteer` is a handler or a photographer.
@@ -11,3 +14,8 @@ pub Role is Json
 pub type Volunteer = verbs.HasRole<Text, 1>
 
 expect Int(Role.volunteer) == 1
+
+// Call this before changing a day's log, cameras or pictures.
+pub fn check_may_change_day(state: State, _tx: Tx, day: Str) {
+  _ = error.found(state.days.get(day))
+}

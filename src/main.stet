@@ -12,6 +12,7 @@ import ./accounts
 import ./animals
 import ./days
 import ./state { database }
+import ./visits
 
 const store_options = saved_state.Options { members: members.Options { max_members: 5_000 } }
 
@@ -19,6 +20,7 @@ fn add_routes(edit router: http.Router<Text>) {
   accounts.add_routes(edit router)
   animals.add_routes(edit router)
   days.add_routes(edit router)
+  visits.add_routes(edit router)
   router.health("/healthz", () => true)
 }
 

@@ -29,3 +29,28 @@ pub fn person(name: Str, role: Str) -> TestClient {
   expect add_account(log_in("admin"), name, role).status() == 201
   log_in(name)
 }
+
+// A day with two animals, and a volunteer to work on it.
+pub data PhotoDay { staff: TestClient, volunteer: TestClient, id: Text, rex: Text, bo: Text }
+
+pub fn PhotoDay.new() -> PhotoDay {
+  staff = log_in("admin")
+  PhotoDay {
+    staff,
+    volunteer: person("vera", "volunteer"),
+    id: created_id(staff.post("/days", named("Spring"))),
+    rex: created_id(staff.post("/animals", named("Rex"))),
+    bo: created_id(staff.post("/animals", named("Bo"))),
+  }
+}
+
+// The times are as in "10:30".
+pub fn visit_form(animal: Str, entered: Str, left: Str?) -> Text {
+  var form = json.object().put("animal", animal).put("entered_at", "2027-03-01T{entered}:00Z")
+  if left is some(end) { form = form.put("left_at", "2027-03-01T{end}:00Z") }
+  form.finish()
+}
+
+pub fn PhotoDay.log(self, animal: Str, entered: Str, left: Str?) -> Reply {
+  @volunteer.post("/days/{@id}/visits", visit_form(animal, entered, left))
+}

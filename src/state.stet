@@ -1,23 +1,53 @@
 // The stored data, and the rules that every change to it follows.
+import error
 import server/saved_state { Tx }
 import server/store
+import ./yard { Stay }
 
 pub type Name = Text where not it.is_blank() and it.size <= 255, "must be 1 to 255 bytes of text"
 
 pub data Animal { name: Name }
 pub data Day { name: Name }
+pub data Visit { day: Text, stay: Stay }
+
+pub data VisitIndexes { day: store.Index<Text> }
+
+VisitIndexes is store.Indexes<Text, Visit> {
+  fn add_keys(edit self, _id: Text, visit: Visit) { @day.add(visit.day) }
+}
 
 pub type State {
   pub animals: store.Table<Text, Animal> = store.Table(max_rows: 100_000),
   pub days: store.Table<Text, Day> = store.Table(max_rows: 10_000),
+  pub visits: store.Table<Text, Visit, store.InMemory, VisitIndexes> = store.Table(),
 }
 
 pub State is store.Tables
 
 pub const database = saved_state.Database<State>.new()
 
+// Fails with 400 unless the animal that a request's body names exists.
+pub fn State.check_animal(self, id: Str) {
+  if not @animals.has(id) {
+    fail error.bad_request("there's no such animal", code: "unknown_animal")
+  }
+}
+
 pub State is saved_state.Stored {
   keeps_members = true
 
-  fn rules(_before: State, _after: State, edit _tx: Tx) {}
+  fn rules(before: State, after: State, edit tx: Tx) {
+    State { animals: _, days: _, visits } = after
+
+    log_has_room = visits.all_new_values(
+      before.visits,
+      visit => visit.day,
+      day => visits.count_by(it => it.day, day) <= 2_000,
+    )
+    tx.guard_rule(
+      "a day has at most 2,000 visits",
+      log_has_room,
+      message: "That day's log is full.",
+    )
+  }
 }

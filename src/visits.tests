@@ -1,0 +1,48 @@
+import tasks
+import server/scenarios
+import ./scenes { PhotoDay, created_id, visit_form, with_server }
+
+with scenarios
+
+test "a visit is opened, closed and removed, and the log is in order of time" {
+  with_server(() => {
+    day = PhotoDay()
+    bo_visit = created_id(day.log(day.bo, "10:10", none))
+    _ = created_id(day.log(day.rex, "10:00", "10:15"))
+    closed = day.volunteer.put("/visits/{bo_visit}", visit_form(day.bo, "10:10", "10:20"))
+    expect closed.status() == 200
+
+    log = day.volunteer.get("/days/{day.id}/visits")
+    expect log.text_at("visits.0.animal") == day.rex
+    expect log.text_at("visits.1.left_at") == "2027-03-01T10:20:00.000Z"
+
+    expect day.volunteer.delete("/visits/{bo_visit}").status() == 204
+    expect day.volunteer.delete("/visits/{bo_visit}").status() == 404
+    expect day.volunteer.get("/days/{day.id}/visits").int_at("visits.size") == 1
+  })
+}
+
+test "a visit that can't have happened is refused" {
+  with_server(() => {
+    day = PhotoDay()
+    expect day.log(day.rex, "10:00", "10:00").text_at("error") == "backward_visit"
+    expect day.log("nobody", "10:00", "10:10").text_at("error") == "unknown_animal"
+    expect day.volunteer.post("/days/never/visits", visit_form(day.rex, "10:00", none)).status()
+      == 404
+
+    _ = created_id(day.log(day.rex, "10:00", "10:10"))
+    expect day.log(day.rex, "10:09", "10:20").text_at("error") == "overlapping_visit"
+    second = created_id(day.log(day.rex, "10:10", "10:20"))
+    moved = day.volunteer.put("/visits/{second}", visit_form(day.rex, "09:00", none))
+    expect moved.text_at("error") == "overlapping_visit"
+  })
+}
+
+test "when two handlers log the same entry at once, only one is kept" {
+  with_server(() => {
+    day = PhotoDay()
+    statuses =
+      simulate(only: [], () => tasks.map_index(2, _ => day.log(day.rex, "10:00", none).status()))
+    expect statuses.sorted() == [201, 409]
+  })
+}
