@@ -2,6 +2,7 @@
 import cores
 import settings
 import system
+import server/attachments
 import server/auth
 import server/config
 import server/http
@@ -10,17 +11,24 @@ import server/saved_state
 import ./access { Role }
 import ./accounts
 import ./animals
+import ./cameras
 import ./days
 import ./state { database }
+import ./uploads
 import ./visits
 
-const store_options = saved_state.Options { members: members.Options { max_members: 5_000 } }
+const store_options = saved_state.Options {
+  members: members.Options { max_members: 5_000 },
+  files: attachments.Options { max_bytes_per_owner: 200 << 30 },  // An owner is a day.
+}
 
 fn add_routes(edit router: http.Router<Text>) {
   accounts.add_routes(edit router)
   animals.add_routes(edit router)
   days.add_routes(edit router)
   visits.add_routes(edit router)
+  cameras.add_routes(edit router)
+  uploads.add_routes(edit router)
   router.health("/healthz", () => true)
 }
 

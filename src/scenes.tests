@@ -54,3 +54,17 @@ pub fn visit_form(animal: Str, entered: Str, left: Str?) -> Text {
 pub fn PhotoDay.log(self, animal: Str, entered: Str, left: Str?) -> Reply {
   @volunteer.post("/days/{@id}/visits", visit_form(animal, entered, left))
 }
+
+pub fn PhotoDay.add_camera(self, name: Str) -> Text {
+  created_id(@volunteer.post("/days/{@id}/cameras", named(name)))
+}
+
+// A file that begins as a JPEG does.
+pub fn jpeg(contents: Str) -> List<u8> { concat([[u8(0xff), 0xd8, 0xff, 0xe0], contents]) }
+
+// Uploads a picture that the camera stamped with a time such as "10:30". Its clock was never set,
+// so it's also 27 years behind.
+pub fn PhotoDay.upload(self, camera: Str, taken: Str) -> Reply {
+  path = "/cameras/{camera}/photos?filename=IMG.JPG&taken_at=2000-01-01T{taken}:00"
+  @volunteer.call_with_bytes("POST", path, jpeg("{camera} at {taken}"))
+}

@@ -1,14 +1,25 @@
 // The stored data, and the rules that every change to it follows.
 import error
+import server/attachments
 import server/saved_state { Tx }
 import server/store
-import ./yard { Stay }
+import ./yard { Instant, Stay }
 
 pub type Name = Text where not it.is_blank() and it.size <= 255, "must be 1 to 255 bytes of text"
 
 pub data Animal { name: Name }
 pub data Day { name: Name }
 pub data Visit { day: Text, stay: Stay }
+pub data Camera { day: Text, name: Name }
+
+pub data Photo {
+  day: Text,
+  camera: Text,
+  filename: Name,
+  taken: Instant,  // by the camera's clock
+  file: attachments.File,
+  media_type: Text,
+}
 
 pub data VisitIndexes { day: store.Index<Text> }
 
@@ -16,10 +27,30 @@ VisitIndexes is store.Indexes<Text, Visit> {
   fn add_keys(edit self, _id: Text, visit: Visit) { @day.add(visit.day) }
 }
 
+pub data CameraIndexes { day: store.Index<Text> }
+
+CameraIndexes is store.Indexes<Text, Camera> {
+  fn add_keys(edit self, _id: Text, camera: Camera) { @day.add(camera.day) }
+}
+
+pub data PhotoIndexes {
+  day: store.Index<Text>,
+  contents: store.Index<(Text, Text)>,  // by day and hash
+}
+
+PhotoIndexes is store.Indexes<Text, Photo> {
+  fn add_keys(edit self, _id: Text, photo: Photo) {
+    @day.add(photo.day)
+    @contents.add_unique((photo.day, photo.file.sha256))
+  }
+}
+
 pub type State {
   pub animals: store.Table<Text, Animal> = store.Table(max_rows: 100_000),
   pub days: store.Table<Text, Day> = store.Table(max_rows: 10_000),
   pub visits: store.Table<Text, Visit, store.InMemory, VisitIndexes> = store.Table(),
+  pub cameras: store.Table<Text, Camera, store.InMemory, CameraIndexes> = store.Table(),
+  pub photos: store.Table<Text, Photo, store.InMemory, PhotoIndexes> = store.Table(),
 }
 
 pub State is store.Tables
@@ -35,9 +66,10 @@ pub fn State.check_animal(self, id: Str) {
 
 pub State is saved_state.Stored {
   keeps_members = true
+  keeps_files = true
 
   fn rules(before: State, after: State, edit tx: Tx) {
-    State { animals: _, days: _, visits } = after
+    State { animals: _, days: _, visits, cameras, photos } = after
 
     log_has_room = visits.all_new_values(
       before.visits,
@@ -48,6 +80,28 @@ pub State is saved_state.Stored {
       "a day has at most 2,000 visits",
       log_has_room,
       message: "That day's log is full.",
+    )
+
+    few_cameras = cameras.all_new_values(
+      before.cameras,
+      camera => camera.day,
+      day => cameras.count_by(it => it.day, day) <= 50,
+    )
+    tx.guard_rule(
+      "a day has at most 50 cameras",
+      few_cameras,
+      message: "That day has too many cameras.",
+    )
+
+    few_photos = photos.all_new_values(
+      before.photos,
+      photo => photo.day,
+      day => photos.count_by(it => it.day, day) <= 10_000,
+    )
+    tx.guard_rule(
+      "a day has at most 10,000 pictures",
+      few_photos,
+      message: "That day has too many pictures.",
     )
   }
 }

@@ -1,0 +1,71 @@
+import tasks
+import server/scenarios { Reply }
+import ./scenes { PhotoDay, created_id, jpeg, with_server }
+
+with scenarios
+
+fn send(day: PhotoDay, camera: Str, taken_at: Str, file: [u8]) -> Reply {
+  path = "/cameras/{camera}/photos?filename=a.jpg&taken_at={taken_at}"
+  day.volunteer.call_with_bytes("POST", path, file)
+}
+
+test "a picture comes back as it was sent, until staff remove it" {
+  with_server(() => {
+    day = PhotoDay()
+    id = created_id(send(day, day.add_camera("Canon"), "2027:03:01+10:00:00", jpeg("rex")))
+    file = day.volunteer.get("/photos/{id}/file")
+    expect file.bytes() == jpeg("rex") and file.header("content-type") == "image/jpeg"
+    expect day.volunteer.delete("/photos/{id}").status() == 403
+    expect day.staff.delete("/photos/{id}").status() == 204
+    expect day.volunteer.get("/photos/{id}/file").status() == 404
+  })
+}
+
+test "an upload needs a camera, a timestamp and a picture" {
+  with_server(() => {
+    day = PhotoDay()
+    camera = day.add_camera("Canon")
+    expect send(day, "none", "2027-03-01T10:00:00", jpeg("rex")).status() == 404
+    expect send(day, camera, "noon", jpeg("rex")).text_at("field") == "taken_at"
+    expect send(day, camera, "2027-03-01T10:00:00", "<script>alert(1)</script>").status() == 415
+  })
+}
+
+test "a file is kept once in a day, and can't have two timestamps or cameras" {
+  with_server(() => {
+    day = PhotoDay()
+    (canon, nikon, ten) = (day.add_camera("Canon"), day.add_camera("Nikon"), "2027-03-01T10:00:00")
+    id = created_id(send(day, canon, ten, jpeg("rex")))
+    again = send(day, canon, ten, jpeg("rex"))
+    expect again.status() == 200 and again.text_at("id") == id
+    expect send(day, nikon, ten, jpeg("rex")).text_at("error") == "already_uploaded"
+    expect send(day, canon, "2027-03-01T11:00:00", jpeg("rex")).status() == 409
+
+    // Another picture may have the same name and time.
+    expect created_id(send(day, canon, ten, jpeg("bo"))) != id
+  })
+}
+
+// This runs many times, with a crash, a power loss or a disk fault at each write and sync in turn.
+test "whatever fails, an acknowledged upload is kept, and a repeat doesn't double it" {
+  with_server(() => {
+    day = PhotoDay()
+    camera = day.add_camera("Canon")
+    times = ["10:00", "10:00", "10:01"]
+    replies = simulate(() => tasks.map_index(3, i => day.upload(camera, times[i])))
+
+    var ids = List<Text>()
+    for i, reply in replies {
+      retry = day.upload(camera, times[i])
+      id = retry.text_at("id")
+      if reply.end is :status(200 | 201) {
+        expect retry.status() == 200 and reply.text_at("id") == id
+      }
+
+      expect day.volunteer.get("/photos/{id}/file").bytes() == jpeg("{camera} at {times[i]}")
+      ids.push(id)
+    }
+
+    expect ids[0] == ids[1] and ids[1] != ids[2]
+  })
+}
