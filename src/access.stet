@@ -3,7 +3,7 @@ import error
 import json { Json }
 import server/saved_state { Tx }
 import server/verbs
-import ./state { State }
+import ./state { Choice, State }
 
 // A role's position is what's saved in an account, so don't reorder these. `site` is the adoption
 // site, and `volunteer` is a handler or a photographer.
@@ -18,4 +18,14 @@ expect Int(Role.volunteer) == 1
 // Call this before changing a day's log, cameras or pictures.
 pub fn check_may_change_day(state: State, _tx: Tx, day: Str) {
   _ = error.found(state.days.get(day))
+}
+
+// Whether whoever is making this change is on the staff.
+pub fn is_staff(tx: Tx) -> Bool { tx.role >= Int(Role.staff) }
+
+// Call this before replacing a picture's choice, or removing the picture.
+pub fn check_may_replace(tx: Tx, choice: Choice?) {
+  if choice is some(earlier) and earlier.by != tx.user_id and not is_staff(tx) {
+    fail error.forbidden("only staff can overrule someone else's choice", code: "already_chosen")
+  }
 }

@@ -12,6 +12,7 @@ import ./access { Role }
 import ./accounts
 import ./animals
 import ./cameras
+import ./choices
 import ./days
 import ./state { database }
 import ./uploads
@@ -29,6 +30,7 @@ fn add_routes(edit router: http.Router<Text>) {
   visits.add_routes(edit router)
   cameras.add_routes(edit router)
   uploads.add_routes(edit router)
+  choices.add_routes(edit router)
   router.health("/healthz", () => true)
 }
 

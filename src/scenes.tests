@@ -68,3 +68,13 @@ pub fn PhotoDay.upload(self, camera: Str, taken: Str) -> Reply {
   path = "/cameras/{camera}/photos?filename=IMG.JPG&taken_at=2000-01-01T{taken}:00"
   @volunteer.call_with_bytes("POST", path, jpeg("{camera} at {taken}"))
 }
+
+pub fn animals_form(animals: List<Text>) -> Text { json.object().put("animals", animals).finish() }
+
+pub fn PhotoDay.identify(self, photo: Str, animals: List<Text>) -> Reply {
+  @volunteer.put("/photos/{photo}/identification", animals_form(animals))
+}
+
+pub fn PhotoDay.review(self, photo: Str, animals: List<Text>) -> Reply {
+  @staff.put("/photos/{photo}/review", animals_form(animals))
+}

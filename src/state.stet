@@ -3,6 +3,7 @@ import error
 import server/attachments
 import server/saved_state { Tx }
 import server/store
+import ./access
 import ./yard { Instant, Stay }
 
 pub type Name = Text where not it.is_blank() and it.size <= 255, "must be 1 to 255 bytes of text"
@@ -12,6 +13,15 @@ pub data Day { name: Name }
 pub data Visit { day: Text, stay: Stay }
 pub data Camera { day: Text, name: Name }
 
+pub type AnimalIds = List<Text> where it.size <= 20, "can't have more than 20 animals"
+pub type ChoiceKind = identification | review
+
+// `by` is the id of the account that chose.
+pub data Choice { kind: ChoiceKind, animals: AnimalIds, by: Text }
+  where kind is :review or not animals.is_empty()
+
+// Only a person's choice is stored. An automatic assignment is worked out whenever it's needed, so
+// it can't be out of date, and has no way to overwrite a choice.
 pub data Photo {
   day: Text,
   camera: Text,
@@ -19,6 +29,7 @@ pub data Photo {
   taken: Instant,  // by the camera's clock
   file: attachments.File,
   media_type: Text,
+  choice: Choice? = none,
 }
 
 pub data VisitIndexes { day: store.Index<Text> }
@@ -36,12 +47,14 @@ CameraIndexes is store.Indexes<Text, Camera> {
 pub data PhotoIndexes {
   day: store.Index<Text>,
   contents: store.Index<(Text, Text)>,  // by day and hash
+  identified: store.Index<Text>,        // by camera
 }
 
 PhotoIndexes is store.Indexes<Text, Photo> {
   fn add_keys(edit self, _id: Text, photo: Photo) {
     @day.add(photo.day)
     @contents.add_unique((photo.day, photo.file.sha256))
+    if photo.choice?.kind == :identification { @identified.add(photo.camera) }
   }
 }
 
@@ -69,39 +82,72 @@ pub State is saved_state.Stored {
   keeps_files = true
 
   fn rules(before: State, after: State, edit tx: Tx) {
-    State { animals: _, days: _, visits, cameras, photos } = after
+    State { animals: _, days: _, visits, cameras: _, photos } = after
 
-    log_has_room = visits.all_new_values(
-      before.visits,
-      visit => visit.day,
-      day => visits.count_by(it => it.day, day) <= 2_000,
+    log_is_unchanged = visits.all_changes(before.visits, (_, was, now) => was == now)
+    choices_are_unchanged =
+      photos.all_changes(before.photos, (_, was, now) => was?.choice == now?.choice)
+    kept_choices = tx.keeps_rule(
+      "correcting the log never changes a choice",
+      log_is_unchanged or choices_are_unchanged,
     )
-    tx.guard_rule(
-      "a day has at most 2,000 visits",
-      log_has_room,
-      message: "That day's log is full.",
-    )
+    proved require kept_choices
 
-    few_cameras = cameras.all_new_values(
-      before.cameras,
-      camera => camera.day,
-      day => cameras.count_by(it => it.day, day) <= 50,
-    )
-    tx.guard_rule(
-      "a day has at most 50 cameras",
-      few_cameras,
-      message: "That day has too many cameras.",
-    )
+    by_the_right_person = photos.all_changes(before.photos, (_, was, now) => {
+      if was?.choice == now?.choice { return true }
+      is_signed = now?.choice is none or now?.choice?.by == tx.user_id
+      is_signed and (was?.choice is none or was?.choice?.by == tx.user_id or access.is_staff(tx))
+    })
 
-    few_photos = photos.all_new_values(
-      before.photos,
-      photo => photo.day,
-      day => photos.count_by(it => it.day, day) <= 10_000,
-    )
-    tx.guard_rule(
-      "a day has at most 10,000 pictures",
-      few_photos,
-      message: "That day has too many pictures.",
-    )
+    kept_owners =
+      tx.keeps_rule("only staff can overrule someone else's choice", by_the_right_person)
+    proved require kept_owners
+
+    guard_quotas(before, after, edit tx)
   }
+}
+
+// A request may break these, and then gets 409 with the message.
+fn guard_quotas(before: State, after: State, edit tx: Tx) {
+  State { visits, cameras, photos, .. } = after
+
+  log_has_room = visits.all_new_values(
+    before.visits,
+    visit => visit.day,
+    day => visits.count_by(it => it.day, day) <= 2_000,
+  )
+  tx.guard_rule("a day has at most 2,000 visits", log_has_room, message: "That day's log is full.")
+
+  few_cameras = cameras.all_new_values(
+    before.cameras,
+    camera => camera.day,
+    day => cameras.count_by(it => it.day, day) <= 50,
+  )
+  tx.guard_rule(
+    "a day has at most 50 cameras",
+    few_cameras,
+    message: "That day has too many cameras.",
+  )
+
+  few_photos = photos.all_new_values(
+    before.photos,
+    photo => photo.day,
+    day => photos.count_by(it => it.day, day) <= 10_000,
+  )
+  tx.guard_rule(
+    "a day has at most 10,000 pictures",
+    few_photos,
+    message: "That day has too many pictures.",
+  )
+
+  few_identified = photos.all_changes(before.photos, (_, _, now) => {
+    photo = now else return true
+    photos.count_by(it => it.identified, photo.camera) <= 200
+  })
+
+  tx.guard_rule(
+    "a camera has at most 200 identified pictures",
+    few_identified,
+    message: "That camera has too many identified pictures.",
+  )
 }

@@ -1,0 +1,60 @@
+// A person's choice of the animals in a picture. An identification is also evidence about the
+// camera's clock. A review isn't, so it suits a picture from outside the yard, or one to leave out.
+import error
+import json { Json }
+import server/http { Request, Response, Staff }
+import server/saved_state { Tx }
+import server/verbs { Verbs }
+import ./access { Volunteer }
+import ./state { database, AnimalIds, Choice, State }
+
+pub fn add_routes(edit router: http.Router<Text>) {
+  router.write("PUT /photos/:id/identification", identify)
+  router.write("PUT /photos/:id/review", review)
+  router.write("DELETE /photos/:id/choice", withdraw)
+}
+
+data ChoiceForm is Json { animals: AnimalIds }
+
+// Sorted, and with each animal once.
+fn ChoiceForm.known_animals(self, state: State) -> AnimalIds {
+  for animal in @animals { state.check_animal(animal) }
+  Set.of(@animals).keys().sorted()
+}
+
+fn set_choice(edit state: State, tx: Tx, id: Str, take choice: Choice?) {
+  var photo = error.found(state.photos.get(id))
+  access.check_may_change_day(state, tx, photo.day)
+  access.check_may_replace(tx, photo.choice)
+  photo.choice = choice
+  state.photos.put(id, photo)
+}
+
+// One that contradicts the others is saved too, since it may be they or the log that's wrong.
+fn identify(by: Volunteer, request: Request, id: Str, form: ChoiceForm) -> Response {
+  database.write(request, by.caller, (state, tx) => {
+    animals = form.known_animals(state)
+    if animals.is_empty() {
+      fail error.bad_request("name at least one animal", code: "no_animals")
+    }
+
+    set_choice(edit state, tx, id, Choice { kind: :identification, animals, by: tx.user_id })
+    http.empty(204)
+  })
+}
+
+fn review(caller: Staff<Text>, request: Request, id: Str, form: ChoiceForm) -> Response {
+  database.write(request, caller, (state, tx) => {
+    animals = form.known_animals(state)
+    set_choice(edit state, tx, id, Choice { kind: :review, animals, by: tx.user_id })
+    http.empty(204)
+  })
+}
+
+// The picture goes back to being sorted automatically.
+fn withdraw(by: Volunteer, request: Request, id: Str) -> Response {
+  database.write(request, by.caller, (state, tx) => {
+    set_choice(edit state, tx, id, none)
+    http.empty(204)
+  })
+}

@@ -1,0 +1,47 @@
+import tasks
+import server/scenarios
+import ./scenes { PhotoDay, animals_form, created_id, person, with_server }
+
+with scenarios
+
+test "an identification names real animals, and a review may name none" {
+  with_server(() => {
+    day = PhotoDay()
+    photo = created_id(day.upload(day.add_camera("Canon"), "10:00"))
+    expect day.identify(photo, []).text_at("error") == "no_animals"
+    expect day.identify(photo, [day.rex, "nobody"]).text_at("error") == "unknown_animal"
+    expect day.identify("none", [day.rex]).status() == 404
+    expect day.review(photo, ["nobody"]).status() == 400
+    expect day.review(photo, []).status() == 204
+    expect day.volunteer.put("/photos/{photo}/review", animals_form([])).status() == 403
+  })
+}
+
+test "a volunteer can change their own choice, and only staff can change another's" {
+  with_server(() => {
+    (day, val) = (PhotoDay(), person("val", "volunteer"))
+    photo = created_id(day.upload(day.add_camera("Canon"), "10:00"))
+    expect day.identify(photo, [day.rex]).status() == 204
+    expect day.identify(photo, [day.bo]).status() == 204
+    expect val.put("/photos/{photo}/identification", animals_form([day.rex])).status() == 403
+    expect val.delete("/photos/{photo}/choice").text_at("error") == "already_chosen"
+
+    expect day.review(photo, [day.rex]).status() == 204
+    expect day.identify(photo, [day.bo]).status() == 403
+    expect day.staff.delete("/photos/{photo}/choice").status() == 204
+    expect day.identify(photo, [day.bo]).status() == 204
+  })
+}
+
+test "when two volunteers identify a picture at once, one is told that it's taken" {
+  with_server(() => {
+    day = PhotoDay()
+    people = [day.volunteer, person("val", "volunteer")]
+    path = "/photos/{created_id(day.upload(day.add_camera("Canon"), "10:00"))}/identification"
+    statuses = simulate(only: [], () => {
+      tasks.map_index(2, i => people[i].put(path, animals_form([day.rex])).status())
+    })
+
+    expect statuses.sorted() == [204, 403]
+  })
+}
