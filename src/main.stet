@@ -14,6 +14,7 @@ import ./animals
 import ./cameras
 import ./choices
 import ./days
+import ./photos
 import ./state { database }
 import ./uploads
 import ./visits
@@ -31,6 +32,7 @@ fn add_routes(edit router: http.Router<Text>) {
   cameras.add_routes(edit router)
   uploads.add_routes(edit router)
   choices.add_routes(edit router)
+  photos.add_routes(edit router)
   router.health("/healthz", () => true)
 }
 

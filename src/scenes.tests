@@ -78,3 +78,53 @@ pub fn PhotoDay.identify(self, photo: Str, animals: List<Text>) -> Reply {
 pub fn PhotoDay.review(self, photo: Str, animals: List<Text>) -> Reply {
   @staff.put("/photos/{photo}/review", animals_form(animals))
 }
+
+// Rex is in the yard from 10:00 to 10:10, and then Bo until 10:20. The camera's clock is five hours
+// fast, and two identifications pin that down to within two minutes.
+pub data Morning {
+  day: PhotoDay,
+  camera: Text,
+  rex_visit: Text,
+  bo_visit: Text,
+  seen_rex: Text,    // at 15:09
+  seen_bo: Text,     // at 15:11
+  of_rex: Text,      // at 15:05
+  changeover: Text,  // at 15:10
+  of_bo: Text,       // at 15:15
+}
+
+pub fn Morning.new() -> Morning {
+  day = PhotoDay()
+  camera = day.add_camera("Canon")
+  morning = Morning {
+    day,
+    camera,
+    rex_visit: created_id(day.log(day.rex, "10:00", "10:10")),
+    bo_visit: created_id(day.log(day.bo, "10:10", "10:20")),
+    seen_rex: created_id(day.upload(camera, "15:09")),
+    seen_bo: created_id(day.upload(camera, "15:11")),
+    of_rex: created_id(day.upload(camera, "15:05")),
+    changeover: created_id(day.upload(camera, "15:10")),
+    of_bo: created_id(day.upload(camera, "15:15")),
+  }
+
+  expect day.identify(morning.seen_rex, [day.rex]).status() == 204
+  expect day.identify(morning.seen_bo, [day.bo]).status() == 204
+  morning
+}
+
+pub fn PhotoDay.correct(self, visit: Str, animal: Str, entered: Str, left: Str?) -> Reply {
+  @staff.put("/visits/{visit}", visit_form(animal, entered, left))
+}
+
+// How a picture is sorted, as in "automatic Rex Bo" or "doubtful ambiguous".
+pub fn PhotoDay.sorted_as(self, photo: Str) -> Text {
+  reply = @volunteer.get("/photos/{photo}")
+  var words: List<Text> = [reply.text_at("status")]
+  if words[0] == "doubtful" { words.push(reply.text_at("doubt")) }
+  for i in 0..reply.int_at("animals.size") {
+    words.push(reply.text_at("animals.{i}").replace(@rex, "Rex").replace(@bo, "Bo"))
+  }
+
+  words.join(" ")
+}

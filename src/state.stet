@@ -46,13 +46,15 @@ CameraIndexes is store.Indexes<Text, Camera> {
 
 pub data PhotoIndexes {
   day: store.Index<Text>,
-  contents: store.Index<(Text, Text)>,  // by day and hash
-  identified: store.Index<Text>,        // by camera
+  order: store.Index<(Text, Text, Int)>,  // by day, camera and timestamp
+  contents: store.Index<(Text, Text)>,    // by day and hash
+  identified: store.Index<Text>,          // by camera
 }
 
 PhotoIndexes is store.Indexes<Text, Photo> {
   fn add_keys(edit self, _id: Text, photo: Photo) {
     @day.add(photo.day)
+    @order.add((photo.day, photo.camera, photo.taken))
     @contents.add_unique((photo.day, photo.file.sha256))
     if photo.choice?.kind == :identification { @identified.add(photo.camera) }
   }

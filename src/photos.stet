@@ -1,0 +1,68 @@
+// Shows how each picture is sorted. A day's doubtful pictures are the queue for review.
+import error
+import json { Json }
+import server/http { Request }
+import server/verbs { Verbs }
+import ./access { Volunteer }
+import ./camera_time
+import ./paging { PageSize }
+import ./sorting { Sorter, Status }
+import ./state { database, Photo }
+import ./verdicts { Doubt, Evidence }
+
+pub fn add_routes(edit router: http.Router<Text>) {
+  router.read("GET /photos/:id", show)
+  router.read("GET /days/:id/photos", list)
+}
+
+data PhotoView is Json {
+  id: Text,
+  camera: Text,
+  filename: Text,
+  taken_at: Text,
+  status: Status,
+  animals: List<Text>,
+  chosen_by: Text?,
+  doubt: Doubt?,
+  candidates: List<Text>?,
+}
+
+fn view(id: Str, photo: Photo, evidence: Evidence) -> PhotoView {
+  assignment = sorting.assign(photo, evidence)
+  PhotoView {
+    id,
+    camera: photo.camera,
+    filename: photo.filename,
+    taken_at: camera_time.format(photo.taken),
+    status: assignment.status,
+    animals: assignment.animals.sorted(),
+    chosen_by: photo.choice?.by,
+    doubt: assignment.doubt,
+    candidates: assignment.doubt.map(_ => evidence.candidates(photo.taken).sorted()),
+  }
+}
+
+fn show(_: Volunteer, request: Request, id: Str) -> PhotoView {
+  database.read(request, state => {
+    photo = error.found(state.photos.get(id))
+    view(id, photo, sorting.evidence_of(state, photo.day, photo.camera))
+  })
+}
+
+data Wanted is http.Query { status: Status?, from: Text = "", limit: PageSize = 200 }
+data PhotoList is Json { photos: List<PhotoView>, next: Text? }
+
+// The pictures come a camera at a time, in the order they were taken.
+fn list(_: Volunteer, request: Request, id: Str, wanted: Wanted) -> PhotoList {
+  database.read(request, state => {
+    _ = error.found(state.days.get(id))
+    sorter = Sorter(state, id)
+    rows = state.photos.all_by(it => it.order).under(id)
+    page = rows.page(wanted.from, wanted.limit, (photo_id, photo) => {
+      if wanted.status is some(status) and sorter.assign(photo).status != status { return none }
+      view(photo_id, photo, sorter.evidence(photo.camera))
+    })
+
+    PhotoList { photos: page.items, next: page.next }
+  })
+}
