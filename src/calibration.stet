@@ -1,5 +1,6 @@
 // What the hand-identified pictures say about one camera's clock. An offset is the number of
 // milliseconds to add to the camera's timestamps to get the handlers' time.
+import time
 import ./spans { Span, Spans }
 import ./yard { Instant, Stay, Yard, is_in_yard }
 
@@ -59,4 +60,9 @@ fn narrowed(offsets: Spans, yard: Yard, sighting: Sighting) -> Spans {
   }
 
   left
+}
+
+// Returns the greatest offset in the span, or none if it only ends where an open stay does.
+pub fn last_offset(span: Span) -> Int? {
+  if span.until - 1 <= time.max_millis - time.min_millis { span.until - 1 } else { none }
 }

@@ -6,6 +6,7 @@ import server/http { Request, Response, Staff }
 import server/saved_state { Tx }
 import server/verbs { Verbs }
 import ./access { Volunteer }
+import ./cameras
 import ./state { database, AnimalIds, Choice, State }
 
 pub fn add_routes(edit router: http.Router<Text>) {
@@ -30,7 +31,8 @@ fn set_choice(edit state: State, tx: Tx, id: Str, take choice: Choice?) {
   state.photos.put(id, photo)
 }
 
-// One that contradicts the others is saved too, since it may be they or the log that's wrong.
+// One that contradicts the others is saved too, since it may be they or the log that's wrong. The
+// reply is the camera's report, so the conflict is seen at once.
 fn identify(by: Volunteer, request: Request, id: Str, form: ChoiceForm) -> Response {
   database.write(request, by.caller, (state, tx) => {
     animals = form.known_animals(state)
@@ -39,7 +41,7 @@ fn identify(by: Volunteer, request: Request, id: Str, form: ChoiceForm) -> Respo
     }
 
     set_choice(edit state, tx, id, Choice { kind: :identification, animals, by: tx.user_id })
-    http.empty(204)
+    http.json_of(200, cameras.report(state, error.found(state.photos.get(id)).camera))
   })
 }
 

@@ -21,15 +21,15 @@ test "a volunteer can change their own choice, and only staff can change another
   with_server(() => {
     (day, val) = (PhotoDay(), person("val", "volunteer"))
     photo = created_id(day.upload(day.add_camera("Canon"), "10:00"))
-    expect day.identify(photo, [day.rex]).status() == 204
-    expect day.identify(photo, [day.bo]).status() == 204
+    expect day.identify(photo, [day.rex]).status() == 200
+    expect day.identify(photo, [day.bo]).status() == 200
     expect val.put("/photos/{photo}/identification", animals_form([day.rex])).status() == 403
     expect val.delete("/photos/{photo}/choice").text_at("error") == "already_chosen"
 
     expect day.review(photo, [day.rex]).status() == 204
     expect day.identify(photo, [day.bo]).status() == 403
     expect day.staff.delete("/photos/{photo}/choice").status() == 204
-    expect day.identify(photo, [day.bo]).status() == 204
+    expect day.identify(photo, [day.bo]).status() == 200
   })
 }
 
@@ -42,6 +42,6 @@ test "when two volunteers identify a picture at once, one is told that it's take
       tasks.map_index(2, i => people[i].put(path, animals_form([day.rex])).status())
     })
 
-    expect statuses.sorted() == [204, 403]
+    expect statuses.sorted() == [200, 403]
   })
 }

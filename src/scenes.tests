@@ -108,8 +108,8 @@ pub fn Morning.new() -> Morning {
     of_bo: created_id(day.upload(camera, "15:15")),
   }
 
-  expect day.identify(morning.seen_rex, [day.rex]).status() == 204
-  expect day.identify(morning.seen_bo, [day.bo]).status() == 204
+  expect day.identify(morning.seen_rex, [day.rex]).status() == 200
+  expect day.identify(morning.seen_bo, [day.bo]).status() == 200
   morning
 }
 
