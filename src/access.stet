@@ -16,8 +16,10 @@ pub type Volunteer = verbs.HasRole<Text, 1>
 expect Int(Role.volunteer) == 1
 
 // Call this before changing a day's log, cameras or pictures.
-pub fn check_may_change_day(state: State, _tx: Tx, day: Str) {
-  _ = error.found(state.days.get(day))
+pub fn check_may_change_day(state: State, tx: Tx, day: Str) {
+  if error.found(state.days.get(day)).is_published and not is_staff(tx) {
+    fail error.forbidden("only staff can change a published day", code: "published")
+  }
 }
 
 // Whether whoever is making this change is on the staff.

@@ -1,21 +1,29 @@
-// Photo days. Each has its own log, cameras and pictures.
+// Photo days. Each has its own log, cameras and pictures. Staff publish one once it's reviewed.
+import error
 import json { Json }
 import server/http { Created, Reply, Request, Response, Staff }
+import server/saved_state { Tx }
 import server/verbs { Verbs }
 import ./access { Volunteer }
 import ./paging { Paging }
-import ./state { database, Day, Name }
+import ./sorting { Sorter }
+import ./state { database, Day, Name, State }
 
 pub fn add_routes(edit router: http.Router<Text>) {
   router.write("POST /days", add)
   router.read("GET /days", list)
+  router.read("GET /days/:id", show)
+  router.write("PUT /days/:id/publication", publish)
+  router.write("DELETE /days/:id/publication", unpublish)
 }
 
 data NewDay is Json { name: Name }
-data DayView is Json { id: Text, name: Text }
+data DayView is Json { id: Text, name: Text, is_published: Bool }
 data DayList is Json { days: List<DayView>, next: Text? }
 
-fn view(id: Str, day: Day) -> DayView { DayView { id, name: day.name } }
+fn view(id: Str, day: Day) -> DayView {
+  DayView { id, name: day.name, is_published: day.is_published }
+}
 
 fn add(caller: Staff<Text>, request: Request, form: NewDay) -> Response {
   database.write(request, caller, (state, tx) => {
@@ -31,4 +39,49 @@ fn list(_: Volunteer, request: Request, paging: Paging) -> DayList {
     page = state.days.all().reversed().page(paging.from, paging.limit, (id, day) => view(id, day))
     DayList { days: page.items, next: page.next }
   })
+}
+
+data Tally { identified: Int, reviewed: Int, automatic: Int, doubtful: Int }
+data Progress is Json { id: Text, name: Text, is_published: Bool, photos: Tally }
+
+fn tally(state: State, id: Str) -> Tally {
+  sorter = Sorter(state, id)
+  statuses =
+    state.photos.all_with_key(it => it.day, id).values().map(photo => sorter.assign(photo).status)
+  Tally {
+    identified: statuses.count(status => status is :identified),
+    reviewed: statuses.count(status => status is :reviewed),
+    automatic: statuses.count(status => status is :automatic),
+    doubtful: statuses.count(status => status is :doubtful),
+  }
+}
+
+fn show(_: Volunteer, request: Request, id: Str) -> Progress {
+  database.read(request, state => {
+    day = error.found(state.days.get(id))
+    Progress { id, name: day.name, is_published: day.is_published, photos: tally(state, id) }
+  })
+}
+
+fn set_published(edit state: State, tx: Tx, id: Str, is_published: Bool) -> Response {
+  if not access.is_staff(tx) { fail error.forbidden() }
+  var day = error.found(state.days.get(id))
+  day.is_published = is_published
+  state.days.put(id, day)
+  http.json_of(200, view(id, day))
+}
+
+// The check is in the same change, so no upload or correction can come between.
+fn publish(caller: Staff<Text>, request: Request, id: Str) -> Response {
+  database.write(request, caller, (state, tx) => {
+    if tally(state, id).doubtful > 0 {
+      fail error.conflict("review the doubtful pictures first", code: "needs_review")
+    }
+
+    set_published(edit state, tx, id, true)
+  })
+}
+
+fn unpublish(caller: Staff<Text>, request: Request, id: Str) -> Response {
+  database.write(request, caller, (state, tx) => set_published(edit state, tx, id, false))
 }

@@ -128,3 +128,13 @@ pub fn PhotoDay.sorted_as(self, photo: Str) -> Text {
 
   words.join(" ")
 }
+
+pub fn PhotoDay.publish(self) -> Reply { @staff.put("/days/{@id}/publication", "") }
+
+// Reviews the one doubtful picture as showing both animals, and publishes the day.
+pub fn Morning.published() -> Morning {
+  morning = Morning()
+  expect morning.day.review(morning.changeover, [morning.day.rex, morning.day.bo]).status() == 204
+  expect morning.day.publish().status() == 200
+  morning
+}

@@ -9,7 +9,7 @@ import ./yard { Instant, Stay }
 pub type Name = Text where not it.is_blank() and it.size <= 255, "must be 1 to 255 bytes of text"
 
 pub data Animal { name: Name }
-pub data Day { name: Name }
+pub data Day { name: Name, is_published: Bool = false }
 pub data Visit { day: Text, stay: Stay }
 pub data Camera { day: Text, name: Name }
 
@@ -79,12 +79,20 @@ pub fn State.check_animal(self, id: Str) {
   }
 }
 
+pub fn State.is_published(self, day: Str) -> Bool { @days.get(day)?.is_published == true }
+
+// The days are those that a row belonged to before a change and after it.
+fn State.are_unpublished(self, old_day: Str?, new_day: Str?) -> Bool {
+  not (old_day is some(was) and @is_published(was))
+    and not (new_day is some(now) and @is_published(now))
+}
+
 pub State is saved_state.Stored {
   keeps_members = true
   keeps_files = true
 
   fn rules(before: State, after: State, edit tx: Tx) {
-    State { animals: _, days: _, visits, cameras: _, photos } = after
+    State { animals: _, days, visits, cameras, photos } = after
 
     log_is_unchanged = visits.all_changes(before.visits, (_, was, now) => was == now)
     choices_are_unchanged =
@@ -104,6 +112,28 @@ pub State is saved_state.Stored {
     kept_owners =
       tx.keeps_rule("only staff can overrule someone else's choice", by_the_right_person)
     proved require kept_owners
+
+    only_unpublished = days.all_changes(
+      before.days,
+      (_, was, now) => was?.is_published != true and now?.is_published != true,
+    )
+      and visits.all_changes(
+        before.visits,
+        (_, was, now) => before.are_unpublished(was?.day, now?.day),
+      )
+      and cameras.all_changes(
+        before.cameras,
+        (_, was, now) => before.are_unpublished(was?.day, now?.day),
+      )
+      and photos.all_changes(
+        before.photos,
+        (_, was, now) => before.are_unpublished(was?.day, now?.day),
+      )
+    kept_published = tx.keeps_rule(
+      "only staff can publish a day, or change one that's published",
+      access.is_staff(tx) or only_unpublished,
+    )
+    proved require kept_published
 
     guard_quotas(before, after, edit tx)
   }

@@ -31,9 +31,14 @@ fn add_photo(edit state: State, id: Int, identified_by: Str?) {
 
 // Whether the rules allow this edit, to a day that has one visit, one camera, and one picture that
 // Ann identified.
-fn is_allowed(user_id: Str, role: Role, make_edit: fn(edit State)) -> Bool {
+fn is_allowed(
+  user_id: Str,
+  role: Role,
+  is_published: Bool = false,
+  make_edit: fn(edit State),
+) -> Bool {
   var before = State {}
-  before.days.put("day", Day { name: "Spring" })
+  set_published(edit before, is_published)
   add_visit(edit before, 0)
   add_camera(edit before, 0)
   add_photo(edit before, 0, "ann")
@@ -80,4 +85,25 @@ test "a day may reach each quota, but not pass it" {
     :volunteer,
     state => for i in 1..200 + extra { add_photo(edit state, i, "ann") },
   )
+}
+
+fn set_published(edit state: State, is_published: Bool) {
+  state.days.put("day", Day { name: "Spring", is_published })
+}
+
+test "only staff can publish a day, or change one that's published" {
+  role = each(Role.volunteer, Role.staff)
+  is_staff = role is :staff
+  expect is_staff == is_allowed("ann", role, state => set_published(edit state, true))
+
+  change = each(0..7)
+  expect is_staff == is_allowed("ann", role, is_published: true, state => match change {
+    0 => set_published(edit state, false)
+    1 => add_visit(edit state, 1)
+    2 => state.visits.remove("0")
+    3 => add_camera(edit state, 1)
+    4 => state.cameras.remove("0")
+    5 => add_photo(edit state, 1, none)
+    else => state.photos.remove("0")
+  })
 }

@@ -5,6 +5,7 @@ import json { Json }
 import server/attachments
 import server/http { Request, Response, Staff }
 import server/rules
+import server/saved_state { Tx }
 import server/verbs { Verbs }
 import ./access { Volunteer }
 import ./camera_time
@@ -37,15 +38,10 @@ fn upload(by: Volunteer, edit out: http.Stream, request: Request, id: Str, given
     max_file_bytes,
     edit out,
     database,
-    (state, tx) => {
-      day = error.found(state.cameras.get(id)).day
-      access.check_may_change_day(state, tx, day)
-      day  // Each day has its own quota.
-    },
+    (state, tx) => day_to_add_to(state, tx, id),  // Each day has its own quota.
     (state, tx, file, kind) => {
-      day = error.found(state.cameras.get(id)).day
       photo = Photo {
-        day,
+        day: day_to_add_to(state, tx, id),
         camera: id,
         filename: given.filename,
         taken,
@@ -56,6 +52,12 @@ fn upload(by: Volunteer, edit out: http.Stream, request: Request, id: Str, given
       save_once(edit state, tx.new_id(), photo)
     },
   )
+}
+
+fn day_to_add_to(state: State, tx: Tx, camera: Str) -> Text {
+  day = error.found(state.cameras.get(camera)).day
+  access.check_may_change_day(state, tx, day)
+  day
 }
 
 // A picture is known by its bytes, since cameras reuse their filenames.

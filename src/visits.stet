@@ -41,23 +41,22 @@ fn VisitForm.stay(self) -> Stay {
   Stay { animal: @animal, entered, left }
 }
 
-fn save(edit state: State, id: Str, take visit: Visit) {
+fn check_fits_log(state: State, id: Str, visit: Visit) {
   state.check_animal(visit.stay.animal)
   for row in state.visits.all_with_key(it => it.day, visit.day) {
     if row.key() != id and row.value().stay.clashes_with(visit.stay) {
       fail error.conflict("that animal has another visit at that time", code: "overlapping_visit")
     }
   }
-
-  state.visits.put(id, visit)
 }
 
 fn add(by: Volunteer, request: Request, id: Str, form: VisitForm) -> Response {
   stay = form.stay()
   database.write(request, by.caller, (state, tx) => {
     access.check_may_change_day(state, tx, id)
-    visit_id = tx.new_id()
-    save(edit state, visit_id, Visit { day: id, stay })
+    (visit_id, visit) = (tx.new_id(), Visit { day: id, stay })
+    check_fits_log(state, visit_id, visit)
+    state.visits.insert(visit_id, visit)
     Created(view(visit_id, stay)).respond()
   })
 }
@@ -75,9 +74,10 @@ fn list(_: Volunteer, request: Request, id: Str) -> VisitList {
 fn correct(by: Volunteer, request: Request, id: Str, form: VisitForm) -> Response {
   stay = form.stay()
   database.write(request, by.caller, (state, tx) => {
-    day = error.found(state.visits.get(id)).day
-    access.check_may_change_day(state, tx, day)
-    save(edit state, id, Visit { day, stay })
+    visit = Visit { day: error.found(state.visits.get(id)).day, stay }
+    access.check_may_change_day(state, tx, visit.day)
+    check_fits_log(state, id, visit)
+    state.visits.put(id, visit)
     http.json_of(200, view(id, stay))
   })
 }
