@@ -14,6 +14,7 @@ import ./animals
 import ./cameras
 import ./choices
 import ./days
+import ./galleries
 import ./photos
 import ./state { database }
 import ./uploads
@@ -33,6 +34,7 @@ fn add_routes(edit router: http.Router<Text>) {
   uploads.add_routes(edit router)
   choices.add_routes(edit router)
   photos.add_routes(edit router)
+  galleries.add_routes(edit router)
   router.health("/healthz", () => true)
 }
 

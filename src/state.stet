@@ -32,10 +32,13 @@ pub data Photo {
   choice: Choice? = none,
 }
 
-pub data VisitIndexes { day: store.Index<Text> }
+pub data VisitIndexes { day: store.Index<Text>, animal: store.Index<Text> }
 
 VisitIndexes is store.Indexes<Text, Visit> {
-  fn add_keys(edit self, _id: Text, visit: Visit) { @day.add(visit.day) }
+  fn add_keys(edit self, _id: Text, visit: Visit) {
+    @day.add(visit.day)
+    @animal.add(visit.stay.animal)
+  }
 }
 
 pub data CameraIndexes { day: store.Index<Text> }
@@ -49,6 +52,7 @@ pub data PhotoIndexes {
   order: store.Index<(Text, Text, Int)>,  // by day, camera and timestamp
   contents: store.Index<(Text, Text)>,    // by day and hash
   identified: store.Index<Text>,          // by camera
+  chosen: store.Index<Text>,              // by animal
 }
 
 PhotoIndexes is store.Indexes<Text, Photo> {
@@ -56,7 +60,9 @@ PhotoIndexes is store.Indexes<Text, Photo> {
     @day.add(photo.day)
     @order.add((photo.day, photo.camera, photo.taken))
     @contents.add_unique((photo.day, photo.file.sha256))
-    if photo.choice?.kind == :identification { @identified.add(photo.camera) }
+    choice = photo.choice else return
+    if choice.kind is :identification { @identified.add(photo.camera) }
+    for animal in choice.animals { @chosen.add(animal) }
   }
 }
 

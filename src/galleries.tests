@@ -1,0 +1,65 @@
+import server/scenarios { TestClient, anonymous }
+import ./scenes { Morning, PhotoDay, created_id, jpeg, named, person, with_server }
+
+with scenarios
+
+fn gallery(site: TestClient, animal: Str) -> List<Text> {
+  reply = site.get("/animals/{animal}/gallery")
+  List.filled_by(reply.int_at("photos.size"), i => reply.text_at("photos.{i}.id"))
+}
+
+test "the site downloads each animal's pictures, and no others" {
+  with_server(() => {
+    Morning { day, camera, seen_rex, seen_bo, of_rex, changeover, of_bo, .. } = Morning.published()
+    site = person("site", "site")
+    expect gallery(site, day.rex) == [of_rex, seen_rex, changeover]
+    expect gallery(site, day.bo) == [changeover, seen_bo, of_bo]
+
+    listed = site.get("/animals/{day.rex}/gallery")
+    file = site.get(listed.text_at("photos.0.url")).bytes()
+    expect file == jpeg("{camera} at 15:05") and file.size == listed.int_at("photos.0.bytes")
+
+    expect site.get("/animals/{day.rex}/gallery/{of_bo}").status() == 404
+    expect site.get("/photos/{of_bo}/file").status() == 403
+    expect site.get("/animals/nobody/gallery").status() == 404
+    expect anonymous().get("/animals/{day.rex}/gallery/{of_rex}").status() == 401
+  })
+}
+
+test "nothing is in a gallery while its day is unpublished" {
+  with_server(() => {
+    Morning { day, seen_rex, .. } = Morning.published()
+    expect day.staff.delete("/days/{day.id}/publication").status() == 200
+    site = person("site", "site")
+    expect gallery(site, day.rex).is_empty()
+    expect site.get("/animals/{day.rex}/gallery/{seen_rex}").status() == 404
+  })
+}
+
+test "a picture that becomes doubtful leaves the gallery, and people's choices stay" {
+  with_server(() => {
+    Morning { day, rex_visit, seen_rex, of_rex, changeover, .. } = Morning.published()
+    site = person("site", "site")
+    expect day.staff.delete("/visits/{rex_visit}").status() == 204
+    expect gallery(site, day.rex) == [seen_rex, changeover]
+    expect site.get("/animals/{day.rex}/gallery/{of_rex}").status() == 404
+
+    expect day.review(of_rex, [day.rex]).status() == 204
+    expect day.review(changeover, []).status() == 204
+    expect gallery(site, day.rex) == [of_rex, seen_rex]
+  })
+}
+
+test "a gallery gathers every published day, even one where nobody named the animal" {
+  with_server(() => {
+    Morning { day, seen_bo, changeover, of_bo, .. } = Morning.published()
+    later = PhotoDay { ..day, id: created_id(day.staff.post("/days", named("Summer"))) }
+    _ = created_id(later.log(day.rex, "10:00", "10:01"))
+    _ = created_id(later.log(day.bo, "10:01", "10:30"))
+    camera = later.add_camera("Canon")
+    expect later.identify(created_id(later.upload(camera, "08:00")), [day.rex]).status() == 200
+    summer_bo = created_id(later.upload(camera, "08:15"))
+    expect later.publish().status() == 200
+    expect gallery(day.staff, day.bo) == [changeover, seen_bo, of_bo, summer_bo]
+  })
+}
