@@ -1,0 +1,155 @@
+#!/usr/bin/env python3
+"""Takes the largest day that the quotas allow through the built server, from log to gallery.
+
+The script knows each camera's real error, so it checks every assignment against the truth.
+"""
+import hashlib
+import http.client
+import json
+import os
+import random
+import subprocess
+import threading
+import time
+from concurrent.futures import ThreadPoolExecutor
+from datetime import datetime, timedelta
+
+ANIMALS, VISITS, CAMERAS, PHOTOS, IDENTIFIED, FILE_BYTES = 500, 2_000, 50, 10_000, 200, 64 << 20
+VISIT_SECONDS = 20
+OPENING = datetime(2027, 3, 1, 8)
+JPEG = b"\xff\xd8\xff\xe0"
+ADMIN = {"name": "admin", "password": "a long password"}
+
+connections = threading.local()
+token = ""
+
+
+def start():
+    settings = {**os.environ, "ADMIN_NAME": ADMIN["name"], "ADMIN_PASSWORD": ADMIN["password"]}
+    with open("server.log", "a") as log:
+        started = subprocess.Popen([os.environ["PROGRAM"]], env=settings, stdout=subprocess.PIPE, stderr=log)
+    assert started.stdout.readline(), "the server didn't start"
+    connections.open = None
+    return started
+
+
+def call(method, path, body=None, status=200):
+    if getattr(connections, "open", None) is None:
+        connections.open = http.client.HTTPConnection("127.0.0.1", int(os.environ["PORT"]), timeout=120)
+    headers = {"Authorization": f"Bearer {token}"} if token else {}
+    if isinstance(body, dict):
+        body, headers["Content-Type"] = json.dumps(body), "application/json"
+    connections.open.request(method, path, body, headers)
+    reply = connections.open.getresponse()
+    content = reply.read()
+    assert reply.status == status, (method, path, reply.status, content[:200])
+    return json.loads(content) if "json" in reply.getheader("Content-Type", "") else content
+
+
+def timed(label, *args, **options):
+    began = time.monotonic()
+    reply = call(*args, **options)
+    print(f"{label}: {time.monotonic() - began:.3f} s")
+    return reply
+
+
+def each(work, items):
+    with ThreadPoolExecutor(16) as pool:
+        results = list(pool.map(work, items))
+    connections.open = None  # The main thread's may have been closed as idle meanwhile.
+    return results
+
+
+def create(path, body):
+    return call("POST", path, body, 201)["id"]
+
+
+def stamp(seconds):
+    return (OPENING + timedelta(seconds=seconds)).isoformat()
+
+
+def visit(animal, index):
+    times = {"entered_at": index * VISIT_SECONDS, "left_at": (index + 1) * VISIT_SECONDS}
+    return {"animal": animal, **{name: stamp(at) + "Z" for name, at in times.items()}}
+
+
+def all_photos(day):
+    page = timed("a page of pictures", "GET", f"/days/{day}/photos?limit=1000")
+    yield from page["photos"]
+    while "next" in page:
+        page = call("GET", f"/days/{day}/photos?limit=1000&from={page['next']}")
+        yield from page["photos"]
+
+
+def main():
+    global token
+    rng = random.Random(1)
+    server = start()
+    try:
+        token = call("POST", "/login", ADMIN)["token"]
+        day = create("/days", {"name": "The big one"})
+        animals = each(lambda i: create("/animals", {"name": f"Pet {i}"}), range(ANIMALS))
+        order = rng.sample(animals * (VISITS // ANIMALS), VISITS)
+        each(lambda i: create(f"/days/{day}/visits", visit(order[i], i)), range(VISITS))
+        call("POST", f"/days/{day}/visits", visit(animals[0], VISITS), 409)
+        cameras = [create(f"/days/{day}/cameras", {"name": f"Camera {i}"}) for i in range(CAMERAS)]
+        errors = [rng.randint(-10**8, 10**8) for _ in cameras]
+
+        # Each camera takes 100 pictures, and the first takes all the rest too.
+        shots = [(i % CAMERAS if i < 100 * CAMERAS else 0, rng.randrange(VISITS * VISIT_SECONDS)) for i in range(PHOTOS)]
+        largest = JPEG + rng.randbytes(FILE_BYTES - len(JPEG))
+
+        def upload(i):
+            camera, at = shots[i]
+            path = f"/cameras/{cameras[camera]}/photos?filename=IMG.JPG&taken_at={stamp(at + errors[camera])}"
+            return create(path, largest if i == 0 else JPEG + str(i).encode())
+
+        photos = each(upload, range(PHOTOS))
+        truth = {photo: order[at // VISIT_SECONDS] for photo, (_, at) in zip(photos, shots)}
+
+        def choose(kind, photo):
+            call("PUT", f"/photos/{photo}/{kind}", {"animals": [truth[photo]]}, 200 if kind == "identification" else 204)
+
+        by_hand = photos[: 10 * CAMERAS] + photos[10 - IDENTIFIED :]
+        each(lambda photo: choose("identification", photo), by_hand)
+
+        # All of that is really on the disk.
+        server.kill()
+        server.wait()
+        server = start()
+
+        found = list(all_photos(day))
+        doubtful = [photo["id"] for photo in found if photo["status"] == "doubtful"]
+        print(f"{len(doubtful)} of {len(found)} pictures are doubtful")
+        assert len(found) == PHOTOS and 0 < len(doubtful) < PHOTOS // 10
+        for photo in found:
+            if photo["status"] == "doubtful":
+                assert truth[photo["id"]] in photo["candidates"], photo
+            else:
+                assert photo["animals"] == [truth[photo["id"]]], photo
+
+        reports = timed("the cameras", "GET", f"/days/{day}/cameras")["cameras"]
+        for report, error in zip(reports, errors, strict=True):
+            assert any(span["min_ms"] <= -1000 * error <= span["max_ms"] for span in report["offsets"])
+
+        assert len(timed("the log", "GET", f"/days/{day}/visits")["visits"]) == VISITS
+        assert timed("the tally", "GET", f"/days/{day}")["photos"]["doubtful"] == len(doubtful)
+        call("PUT", f"/days/{day}/publication", status=409)
+        each(lambda photo: choose("review", photo), doubtful)
+        assert timed("the empty queue", "GET", f"/days/{day}/photos?status=doubtful")["photos"] == []
+        timed("publishing", "PUT", f"/days/{day}/publication")
+
+        animal = truth[photos[0]]
+        gallery = timed("a gallery", "GET", f"/animals/{animal}/gallery")["photos"]
+        assert {photo["id"] for photo in gallery} == {photo for photo in photos if truth[photo] == animal}
+        for photo in gallery:
+            assert hashlib.sha256(call("GET", photo["url"])).hexdigest() == photo["sha256"]
+        assert timed("the largest file", "GET", f"/animals/{animal}/gallery/{photos[0]}") == largest
+
+        server.terminate()
+        assert server.wait(30) == 0
+    finally:
+        server.kill()
+
+
+main()
