@@ -113,28 +113,31 @@ fn Spans.span_from(self, start: Int) -> Span? {
   Span { from: max(span.from, start), until: span.until }
 }
 
-// Returns a number that both sets have. It's quickest if `other` is the smaller one.
-pub fn Spans.find_common(self, other: Spans) -> Int? {
-  claim if result is some(at) { @has(at) and other.has(at) }
+// Returns a number of this set that's in `other` once `shift` is added to it. Its time depends
+// mostly on the size of `other`, so this set can be large.
+pub fn Spans.find_common(self, other: Spans, shift: Int = 0) -> Int? {
+  claim if result is some(at) { @has(at) and other.has(shift + at) }
   claim if result is none {
-    every at: Int { not (@has(at) and other.has(at)) }
+    every at: Int { not (@has(at) and other.has(shift + at)) }
   }
 
   for done, span in other.list {
-    invariant every at: Int { not (@has(at) and covers(other.list[..done], at)) }
+    invariant every at: Int { not (@has(at) and covers(other.list[..done], shift + at)) }
 
-    if @span_from(span.from) is some(next) and next.from < span.until { return next.from }
+    if @span_from(span.from - shift) is some(next) and shift + next.from < span.until {
+      return next.from
+    }
   }
 
   none
 }
 
-// Returns a number that this set has and `other` lacks. It takes a step for each span of `other`.
-pub fn Spans.find_outside(self, other: Spans) -> Int? {
-  claim if result is some(at) { @has(at) and not other.has(at) }
+// The same, for a number that then isn't in `other`.
+pub fn Spans.find_outside(self, other: Spans, shift: Int = 0) -> Int? {
+  claim if result is some(at) { @has(at) and not other.has(shift + at) }
   claim if result is none {
     every at: Int {
-      if @has(at) { other.has(at) }
+      if @has(at) { other.has(shift + at) }
     }
   }
 
@@ -142,11 +145,11 @@ pub fn Spans.find_outside(self, other: Spans) -> Int? {
   loop {
     invariant @has(next)
     invariant every at: Int {
-      if at < next and @has(at) { other.has(at) }
+      if at < next and @has(at) { other.has(shift + at) }
     }
 
-    cover = other.span_from(next) else return next
-    if cover.from > next { return next }
-    next = (try @span_from(cover.until)).from
+    cover = other.span_from(shift + next) else return next
+    if cover.from > shift + next { return next }
+    next = (try @span_from(cover.until - shift)).from
   }
 }

@@ -24,3 +24,9 @@ test "spans that touch cover what lies across them, in any order" {
   expect set([(2, 8)]).find_outside(set([])) == 2
   expect set([]).find_outside(set([])) is none
 }
+
+test "a search can shift the set without copying it" {
+  expect set([(0, 5)]).find_common(set([(103, 109)]), shift: 100) == 3
+  expect set([(0, 5)]).find_outside(set([(90, 104)]), shift: 100) == 4
+  expect set([(0, 5)]).find_outside(set([(90, 105)]), shift: 100) is none
+}

@@ -62,27 +62,18 @@ pub fn Evidence.verdict(self, taken: Instant) -> Verdict {
 
   if @sightings.is_empty() { return :doubtful(:no_evidence) }
   if @offsets.first() is none { return :doubtful(:contradiction) }
-
-  moments = @offsets.shifted(taken)
-  if moments.find_common(@yard.open_times) is some(at) {
-    prove @allows(at - taken)
-    return :doubtful(:open_visit)
-  }
+  if @offsets.find_common(@yard.open_times, taken) is not none { return :doubtful(:open_visit) }
 
   var present = List<Text>()
   for animal, stays in @yard.times {
-    invariant every done: Text, at: Int {
-      if moments.has(at) {
-        present.has(done) == (not _rest.has(done) and is_listed(@yard.times, done, at))
+    invariant every done: Text, offset: Int {
+      if @offsets.has(offset) {
+        present.has(done) == (not _rest.has(done) and is_listed(@yard.times, done, taken + offset))
       }
     }
 
-    inside = moments.find_common(stays) else continue
-    if moments.find_outside(stays) is some(outside) {
-      prove @allows(inside - taken) and @allows(outside - taken)
-      return :doubtful(:ambiguous)
-    }
-
+    if @offsets.find_common(stays, taken) is none { continue }
+    if @offsets.find_outside(stays, taken) is not none { return :doubtful(:ambiguous) }
     present.push(animal)
   }
 
@@ -110,9 +101,8 @@ spec fn Evidence.has_cause(self, doubt: Doubt, taken: Int) -> Bool {
 // The animals that were in the yard under some offset that fits, as a hint for a reviewer.
 pub fn Evidence.candidates(self, taken: Instant) -> List<Text> {
   if @sightings.is_empty() { return [] }
-  moments = @offsets.shifted(taken)
   @yard.times.filter_map((animal, stays) => {
-    _ = try moments.find_common(stays)
+    _ = try @offsets.find_common(stays, taken)
     copy animal
   })
 }
