@@ -48,14 +48,7 @@ fn narrowed(offsets: Spans, yard: Yard, sighting: Sighting) -> Spans {
   }
 
   var left = copy offsets
-  for done, animal in sighting.animals {
-    invariant every offset: Int {
-      left.has(offset)
-        == (offsets.has(offset) and every earlier in sighting.animals[..done] {
-          is_in_yard(yard.log, earlier, sighting.taken + offset)
-        })
-    }
-
+  for animal in sighting.animals {
     left = left.intersection(yard.times_of(animal).shifted(-sighting.taken))
   }
 

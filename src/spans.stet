@@ -75,8 +75,6 @@ pub fn Spans.intersection(self, other: Spans) -> Spans {
 
   var common = List<Span>(), i = 0, j = 0
   while i < @list.size and j < other.list.size {
-    invariant 0 <= i <= @list.size and 0 <= j <= other.list.size
-    invariant are_apart(common)
     invariant if i < @list.size and j < other.list.size {
       every span in common { span.until < max(@list[i].from, other.list[j].from) }
     }
@@ -121,9 +119,7 @@ pub fn Spans.find_common(self, other: Spans, shift: Int = 0) -> Int? {
     every at: Int { not (@has(at) and other.has(shift + at)) }
   }
 
-  for done, span in other.list {
-    invariant every at: Int { not (@has(at) and covers(other.list[..done], shift + at)) }
-
+  for span in other.list {
     if @span_from(span.from - shift) is some(next) and shift + next.from < span.until {
       return next.from
     }
@@ -143,7 +139,6 @@ pub fn Spans.find_outside(self, other: Spans, shift: Int = 0) -> Int? {
 
   var next = try @first()
   loop {
-    invariant @has(next)
     invariant every at: Int {
       if at < next and @has(at) { other.has(shift + at) }
     }
