@@ -26,3 +26,20 @@
    day that staff haven't published.
 5. Only staff can overrule someone else's choice, or change a published day.
 6. An upload that was acknowledged isn't lost, and sending it again doesn't make a second picture.
+
+## Other rules
+- A visit includes the moment of entering, and not that of leaving. Times are kept to the millisecond.
+- One animal's visits on a day can't overlap, so an open visit has to be closed before its next one.
+- As evidence, an open visit lasts indefinitely.
+- An identification that contradicts others is still saved, and its picture keeps those animals.
+- A picture has one choice. Reviewing an identified picture, or removing it, withdraws its evidence.
+- A file is known by its bytes within a day. Sending it again returns the first picture with 200, or
+  409 if the camera or the timestamp differs. To correct those, staff remove it first.
+- What staff change in a published day shows in the galleries at once, without publishing again.
+- A gallery has the files as they were uploaded, including any location that the camera put in them.
+- Staff can give a role up to their own, and remove only accounts below it. A removed person's
+  choices stay. Someone who forgets their password needs a new account.
+- Animals, days and cameras can't be removed.
+- A day has at most 2,000 visits, 50 cameras, 10,000 pictures and 200 GiB of files. A file has at most
+  64 MiB, a camera 200 identified pictures, and a choice 20 animals. The shelter has at most 100,000
+  animals, 10,000 days and 5,000 accounts.

@@ -1,3 +1,128 @@
 # Shelter Photo Day Sorter
 
-An HTTP service that sorts a photo day's pictures by animal. SPEC.md has the brief.
+An HTTP service that sorts a photo day's pictures by animal. Handlers log who is in the yard, and
+photographers upload files with their cameras' timestamps. A few pictures are identified by hand,
+which narrows down each camera's clock error. A picture is then assigned automatically if every
+offset that still fits gives the same animals. Staff review the rest and publish the day, and the
+adoption site downloads each animal's gallery.
+
+## Running it
+
+    stet build
+    ADMIN_NAME=admin ADMIN_PASSWORD='a long password' tmp/main
+
+It listens on 127.0.0.1:8080, and saves in data/. `HOST`, `PORT` and `DATA` change those, and `HOSTS`
+lists the names that it answers to. Put a proxy with TLS in front of it.
+
+## A photo day
+
+This needs curl, jq, and a folder card/ of JPEG files whose times are still the camera's. Say that
+IMG_0001.JPG and IMG_0003.JPG show Rex. IMG_0002.JPG is then assigned to him automatically.
+
+```sh
+url=http://127.0.0.1:8080
+token=$(curl -s $url/login --json '{"name":"admin","password":"a long password"}' | jq -r .token)
+api() { route=$1; shift; curl -s -H "Authorization: Bearer $token" "$url$route" "$@"; }
+
+rex=$(api /animals --json '{"name":"Rex"}' | jq -r .id)
+day=$(api /days --json '{"name":"Spring photo day"}' | jq -r .id)
+camera=$(api /days/$day/cameras --json '{"name":"Canon"}' | jq -r .id)
+api /days/$day/visits --json '{"animal":"'$rex'",
+  "entered_at":"2027-03-01T10:00:00Z","left_at":"2027-03-01T10:10:00Z"}'
+
+# Upload the card. If that's interrupted, run it again.
+for file in card/*.JPG; do
+  api "/cameras/$camera/photos?filename=${file##*/}&taken_at=$(date -ur "$file" +%FT%T)" \
+    --data-binary "@$file"
+done
+
+for id in $(api /days/$day/photos | jq -r '.photos[] | select(.filename | test("000[13]")) | .id'); do
+  api /photos/$id/identification -X PUT --json '{"animals":["'$rex'"]}'
+done
+
+# Review what's doubtful. Here each is simply left out.
+for id in $(api "/days/$day/photos?status=doubtful" | jq -r '.photos[].id'); do
+  api /photos/$id/review -X PUT --json '{"animals":[]}'
+done
+
+api /days/$day/publication -X PUT
+api "$(api /animals/$rex/gallery | jq -r '.photos[0].url')" -o rex.jpg
+```
+
+One identification settles little, since it could be from any moment of the visit. The most useful
+ones are the last picture of one animal and the first of the next.
+
+## Routes
+
+The roles are `site`, `volunteer`, `staff` and `admin`, and each may do what those before it may.
+
+| Route | Least role | Input, or what it returns |
+|-|-|-|
+| `POST /login` | anyone | `{name, password}`. Returns a bearer `token` |
+| `GET /healthz` | anyone | |
+| `POST /logout` | site | |
+| `PUT /me/password` | site | `{old_password, new_password}` |
+| `GET /accounts`, `POST /accounts`, `DELETE /accounts/:id` | staff | `{name, password, role}` |
+| `GET /animals` | site | Paged |
+| `POST /animals`, `PUT /animals/:id` | staff | `{name}` |
+| `POST /days` | staff | `{name}` |
+| `GET /days`, `GET /days/:id` | volunteer | The list is paged. One day has a count for each status |
+| `GET /days/:id/visits`, `POST /days/:id/visits` | volunteer | `{animal, entered_at, left_at}`, in RFC 3339. `left_at` may come later |
+| `PUT /visits/:id`, `DELETE /visits/:id` | volunteer | The same, to close or correct a visit |
+| `POST /days/:id/cameras` | volunteer | `{name}` |
+| `GET /days/:id/cameras`, `GET /cameras/:id` | volunteer | The clock's report |
+| `POST /cameras/:id/photos?filename=&taken_at=` | volunteer | A JPEG, PNG or WebP file. `taken_at` has no zone, as in `2027-03-01T10:00:00` or `2027:03:01+10:00:00` |
+| `GET /days/:id/photos` | volunteer | Paged. `?status=doubtful` is the queue for review |
+| `GET /photos/:id`, `GET /photos/:id/file` | volunteer | How it's sorted, and the picture itself |
+| `PUT /photos/:id/identification` | volunteer | `{animals}`, as evidence about the clock. Returns the clock's report |
+| `PUT /photos/:id/review` | staff | `{animals}`, not as evidence. An empty list leaves the picture out |
+| `DELETE /photos/:id/choice` | volunteer | Withdraws an identification or a review |
+| `DELETE /photos/:id` | staff | |
+| `PUT /days/:id/publication`, `DELETE /days/:id/publication` | staff | 409 `needs_review` while a picture is doubtful |
+| `GET /animals/:id/gallery` | site | Each picture's `url`, size and SHA-256 |
+| `GET /animals/:id/gallery/:photo_id` | site | The picture |
+
+A paged list takes `limit`, and `from`, which is the previous page's `next`. An error is
+`{error, message}`.
+
+**A clock's report** has `clock`, which is `unknown`, `narrowed` or `contradictory`. If it's narrowed,
+`offsets` has the ranges of milliseconds that can be added to the camera's time to get the handlers'.
+If it's contradictory, `conflict` has the identifications that can't all be right.
+
+**A picture's `status`** is `identified`, `reviewed`, `automatic` or `doubtful`. A doubtful one has the
+`candidates` who may have been in the yard, and a `doubt`:
+
+| `doubt` | Why |
+|-|-|
+| `no_evidence` | None of its camera's pictures is identified |
+| `contradiction` | No offset fits its camera's identifications |
+| `open_visit` | It may be from after an animal entered whose leaving isn't logged |
+| `ambiguous` | Two offsets that fit give different animals |
+| `empty_yard` | Every offset that fits gives nobody |
+
+## What's proved, and what's tested
+
+Proved, for any log and any identifications:
+- A picture is assigned automatically only if some offset fits, and every one that fits gives exactly
+  those animals. So if the log and the identifications are true, and the clock's error is constant,
+  no picture is automatically given to an animal that wasn't in the yard.
+- A picture is doubtful only if one of the five reasons above holds.
+- The search for a conflict finds one exactly when no offset fits, and what it finds really does
+  conflict. If any two identifications conflict, it finds no more than two.
+- A person's choice decides a picture's animals, whatever the log says.
+- The test that both gallery routes use passes a picture exactly when its day is published, and it's
+  assigned to that animal by a person or with certainty.
+
+Proved of every route, trusting the library's store, and checked again at each change:
+- Correcting the log never changes a person's choice.
+- Only staff can overrule someone else's choice, publish a day, or change one that's published.
+
+Only tested:
+- Gathering the right log and identifications from the store, reading timestamps, and writing replies.
+- That a reported conflict needs each of its pictures, and a doubtful picture's `candidates`.
+- That publishing waits for review, that a gallery lists all of its pictures, and each route's role,
+  including which roles count as staff.
+- That an acknowledged upload survives crashes and disk faults, and a repeat doesn't double it.
+
+The quotas in NOTES.md are checked at run time. test/largest_day.py takes a day of 10,000 pictures
+through the built server, where sorting them all takes under 0.2 s.
