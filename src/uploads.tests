@@ -48,6 +48,7 @@ test "a file is kept once in a day, and can't have two timestamps or cameras" {
 
 // This runs many times, with a crash, a power loss or a disk fault at each write and sync in turn.
 test "whatever fails, an acknowledged upload is kept, and a repeat doesn't double it" {
+  set_time_limit(120s)
   with_server(() => {
     day = PhotoDay()
     camera = day.add_camera("Canon")
