@@ -26,6 +26,7 @@
    day that staff haven't published.
 5. Only staff can overrule someone else's choice, or change a published day.
 6. An upload that was acknowledged isn't lost, and sending it again doesn't make a second picture.
+   Its file, day, camera and timestamp never change, and only staff can remove it.
 
 ## Other rules
 - A visit includes the moment of entering, and not that of leaving. Times are kept to the millisecond.

@@ -23,9 +23,15 @@ pub fn check_may_change_day(state: State, tx: Tx, day: Str) {
 }
 
 // Whether whoever is making this change is on the staff.
-pub fn is_staff(tx: Tx) -> Bool { tx.role >= Int(Role.staff) }
+pub fn is_staff(tx: Tx) -> Bool {
+  // The store's rules ask this too, so they wouldn't notice if it let a volunteer in.
+  claim if tx.role == Int(Role.site) or tx.role == Int(Role.volunteer) { not result }
+  claim if tx.role == Int(Role.staff) or tx.role == Int(Role.admin) { result }
 
-// Call this before replacing a picture's choice, or removing the picture.
+  tx.role >= Int(Role.staff)
+}
+
+// Call this before replacing a picture's choice.
 pub fn check_may_replace(tx: Tx, choice: Choice?) {
   if choice is some(earlier) and earlier.by != tx.user_id and not is_staff(tx) {
     fail error.forbidden("only staff can overrule someone else's choice", code: "already_chosen")

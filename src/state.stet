@@ -141,8 +141,47 @@ pub State is saved_state.Stored {
     )
     proved require kept_published
 
+    keep_uploads(before, after, edit tx)
     guard_quotas(before, after, edit tx)
   }
+}
+
+fn keep_uploads(before: State, after: State, edit tx: Tx) {
+  State { animals, days, visits, cameras, photos } = after
+
+  as_uploaded = photos.all_changes(before.photos, (_, was, now) => {
+    (some(earlier), some(later)) = (was, now) else return true
+    (earlier.file, earlier.media_type) == (later.file, later.media_type)
+      and (earlier.day, earlier.camera, earlier.taken) == (later.day, later.camera, later.taken)
+  })
+
+  kept_uploads = tx.keeps_rule("a picture keeps its file, day, camera and timestamp", as_uploaded)
+  proved require kept_uploads
+
+  // It takes a change of its own, so a picture can't be lost as a side effect of some other work.
+  none_removed = photos.all_changes(before.photos, (_, _, now) => now is not none)
+  only_removes = photos.all_changes(before.photos, (_, _, now) => now is none)
+    and days.all_changes(before.days, (_, _, _) => false)
+    and visits.all_changes(before.visits, (_, _, _) => false)
+    and cameras.all_changes(before.cameras, (_, _, _) => false)
+    and animals.all_changes(before.animals, (_, _, _) => false)
+  kept_photos = tx.keeps_rule(
+    "only staff can remove a picture, in a change that does nothing else",
+    none_removed or (access.is_staff(tx) and only_removes),
+  )
+  proved require kept_photos
+
+  // Otherwise one day's identifications could be held against another's log.
+  cameras_stay =
+    cameras.all_changes(before.cameras, (_, was, now) => was is none or was?.day == now?.day)
+  from_own_camera = photos.all_changes(before.photos, (_, was, now) => {
+    (none, some(added)) = (was, now) else return true
+    cameras.get(added.camera)?.day == added.day
+  })
+
+  kept_cameras =
+    tx.keeps_rule("a picture's camera is one of its day's", cameras_stay and from_own_camera)
+  proved require kept_cameras
 }
 
 // A request may break these, and then gets 409 with the message.

@@ -29,40 +29,51 @@ fn add_photo(edit state: State, id: Int, identified_by: Str?) {
   state.photos.put("{id}", photo)
 }
 
-// Whether the rules allow this edit, to a day that has one visit, one camera, and one picture that
-// Ann identified.
+// The rule that refuses this edit, to a day that has one visit, one camera, one picture that Ann
+// identified, and one that has no choice.
+fn broken_rule(
+  user_id: Str,
+  role: Role,
+  is_published: Bool = false,
+  make_edit: fn(edit State),
+) -> Text? {
+  var before = State {}
+  set_published(edit before, is_published)
+  add_visit(edit before, 0)
+  add_camera(edit before, 0)
+  add_photo(edit before, 0, "ann")
+  add_photo(edit before, 1, none)
+
+  var after = copy before, tx = saved_state.fake_tx(user_id, Moment.epoch(), Int(role))
+  make_edit(edit after)
+  saved_state.run_rules(before, after, edit tx)
+  tx.broken_rule.map(broken => "{broken}")
+}
+
 fn is_allowed(
   user_id: Str,
   role: Role,
   is_published: Bool = false,
   make_edit: fn(edit State),
 ) -> Bool {
-  var before = State {}
-  set_published(edit before, is_published)
-  add_visit(edit before, 0)
-  add_camera(edit before, 0)
-  add_photo(edit before, 0, "ann")
-
-  var after = copy before, tx = saved_state.fake_tx(user_id, Moment.epoch(), Int(role))
-  make_edit(edit after)
-  saved_state.run_rules(before, after, edit tx)
-  tx.broken_rule is none
+  broken_rule(user_id, role, is_published, make_edit) is none
 }
 
 test "correcting the log never changes a choice" {
   expect is_allowed("sam", :staff, state => state.visits.remove("0"))
-  expect not is_allowed("sam", :staff, state => {
+  expect "correcting the log never changes a choice" == broken_rule("sam", :staff, state => {
     state.visits.remove("0")
     add_photo(edit state, 0, none)
   })
 }
 
 test "only staff can overrule someone else's choice, and nobody chooses in another's name" {
+  rule = "only staff can overrule someone else's choice"
   expect is_allowed("ann", :volunteer, state => add_photo(edit state, 0, none))
   expect is_allowed("sam", :staff, state => add_photo(edit state, 0, "sam"))
-  expect not is_allowed("val", :volunteer, state => add_photo(edit state, 0, "val"))
-  expect not is_allowed("val", :volunteer, state => state.photos.remove("0"))
-  expect not is_allowed("sam", :staff, state => add_photo(edit state, 1, "ann"))
+  expect rule == broken_rule("val", :volunteer, state => add_photo(edit state, 0, "val"))
+  expect rule == broken_rule("val", :volunteer, state => state.photos.remove("0"))
+  expect rule == broken_rule("sam", :staff, state => add_photo(edit state, 1, "ann"))
 }
 
 test "a day may reach each quota, but not pass it" {
@@ -92,18 +103,79 @@ fn set_published(edit state: State, is_published: Bool) {
 }
 
 test "only staff can publish a day, or change one that's published" {
-  role = each(Role.volunteer, Role.staff)
-  is_staff = role is :staff
-  expect is_staff == is_allowed("ann", role, state => set_published(edit state, true))
+  rule = "only staff can publish a day, or change one that's published"
+  expect is_allowed("ann", :staff, state => set_published(edit state, true))
+  expect rule == broken_rule("ann", :volunteer, state => set_published(edit state, true))
 
-  change = each(0..7)
-  expect is_staff == is_allowed("ann", role, is_published: true, state => match change {
+  (role, change) = (each(Role.volunteer, Role.staff), each(0..8))
+  broken = broken_rule("ann", role, is_published: true, state => match change {
     0 => set_published(edit state, false)
     1 => add_visit(edit state, 1)
     2 => state.visits.remove("0")
     3 => add_camera(edit state, 1)
     4 => state.cameras.remove("0")
-    5 => add_photo(edit state, 1, none)
+    5 => add_photo(edit state, 2, none)
+    6 => add_photo(edit state, 0, none)
     else => state.photos.remove("0")
   })
+
+  match (role, change) {
+    (:volunteer, _) => expect broken == rule
+    (_, 4) => expect broken == "a picture's camera is one of its day's"
+    else => expect broken is none
+  }
+}
+
+test "nobody can alter what was uploaded" {
+  field = each(0..5)
+  broken = broken_rule("sam", :admin, state => {
+    _ = state.photos.update("1", photo => match field {
+      0 => photo.file = attachments.fake_file("another")
+      1 => photo.media_type = "image/png"
+      2 => photo.day = "another"
+      3 => photo.camera = "another"
+      else => photo.taken += 1
+    })
+  })
+
+  expect broken == "a picture keeps its file, day, camera and timestamp"
+}
+
+test "only staff can remove a picture, and not while they do something else" {
+  rule = "only staff can remove a picture, in a change that does nothing else"
+  is_published = each(false, true)
+  expect is_allowed("sam", :staff, is_published, state => state.photos.remove("1"))
+  expect broken_rule("ann", :volunteer, state => state.photos.remove("0")) == rule
+  expect broken_rule("ann", :volunteer, state => state.photos.remove("1")) == rule
+
+  other_work = each(0..5)
+  expect rule == broken_rule("sam", :staff, is_published, state => {
+    state.photos.remove("1")
+    match other_work {
+      0 => add_visit(edit state, 1)
+      1 => add_camera(edit state, 1)
+      2 => add_photo(edit state, 2, none)
+      3 => state.days.put("another", Day { name: "Summer" })
+      else => state.animals.put("bo", Animal { name: "Bo" })
+    }
+  })
+}
+
+test "a picture's camera is one of its day's" {
+  change = each(0..4)
+  broken = broken_rule("sam", :staff, state => {
+    photo = Photo {
+      ..state.photos.get("1") else panic("it was added"),
+      file: attachments.fake_file("2"),
+    }
+
+    match change {
+      0 => state.cameras.remove("0")
+      1 => state.cameras.put("0", Camera { day: "another", name: "Canon" })
+      2 => state.photos.put("2", Photo { ..photo, day: "another" })
+      else => state.photos.put("2", Photo { ..photo, camera: "another" })
+    }
+  })
+
+  expect broken == "a picture's camera is one of its day's"
 }

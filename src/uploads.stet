@@ -89,9 +89,8 @@ fn show(_: Volunteer, edit out: http.Stream, request: Request, id: Str) {
 
 fn remove(caller: Staff<Text>, request: Request, id: Str) -> Response {
   database.write(request, caller, (state, tx) => {
-    photo = error.found(state.photos.get(id))
-    access.check_may_change_day(state, tx, photo.day)
-    access.check_may_replace(tx, photo.choice)
+    if not access.is_staff(tx) { fail error.forbidden() }
+    if not state.photos.has(id) { fail error.not_found() }
     state.photos.remove(id)
     http.empty(204)
   })
