@@ -57,6 +57,28 @@ pub data PhotoIndexes {
 
 PhotoIndexes is store.Indexes<Text, Photo> {
   fn add_keys(edit self, _id: Text, photo: Photo) {
+    // A proof can't follow the loop below, so these say which keys each index gets.
+    claim every day: Text { @day.has(day) == ((old @day).has(day) or day == photo.day) }
+    claim every key: (Text, Text, Int) {
+      @order.has(key) == ((old @order).has(key) or key == (photo.day, photo.camera, photo.taken))
+    }
+
+    claim every key: (Text, Text) {
+      @contents.has(key) == ((old @contents).has(key) or key == (photo.day, photo.file.sha256))
+    }
+
+    claim every camera: Text {
+      @identified.has(camera)
+        == ((old @identified).has(camera)
+          or (camera == photo.camera and photo.choice?.kind == :identification))
+    }
+
+    claim every animal: Text {
+      @chosen.has(animal)
+        == ((old @chosen).has(animal)
+          or (photo.choice is some(choice) and choice.animals.has(animal)))
+    }
+
     @day.add(photo.day)
     @order.add((photo.day, photo.camera, photo.taken))
     @contents.add_unique((photo.day, photo.file.sha256))

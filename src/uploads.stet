@@ -25,6 +25,10 @@ data Upload is http.Query { filename: Name, taken_at: Text }
 data Receipt is Json { id: Text, filename: Text, sha256: Text }
 
 fn upload(by: Volunteer, edit out: http.Stream, request: Request, id: Str, given: Upload) {
+  claim before save_once(_, _, photo) {
+    photo.camera == id and camera_time.parse(given.taken_at) == photo.taken and photo.choice is none
+  }
+
   taken = error.check_field(
     "taken_at",
     camera_time.parse(given.taken_at),
@@ -60,8 +64,42 @@ fn day_to_add_to(state: State, tx: Tx, camera: Str) -> Text {
   day
 }
 
+spec fn is_same_file(one: Photo, other: Photo) -> Bool {
+  one.day == other.day and one.file.sha256 == other.file.sha256
+}
+
+spec fn is_same_upload(one: Photo, other: Photo) -> Bool {
+  is_same_file(one, other) and one.camera == other.camera and one.taken == other.taken
+}
+
+spec fn has_file(state: State, photo: Photo) -> Bool {
+  any id: Text {
+    state.photos.row(id) is some(stored) and is_same_file(stored, photo)
+  }
+}
+
 // A picture is known by its bytes, since cameras reuse their filenames.
 fn save_once(edit state: State, new_id: Str, take photo: Photo) -> Response {
+  // What's acknowledged is stored, under the id in its receipt.
+  claim if succeeds {
+    any id: Text {
+      state.photos.row(id) is some(stored)
+        and is_same_upload(stored, old photo)
+        and (identical(result, http.json_of(200, receipt(id, stored)))
+          or identical(result, http.json_of(201, receipt(id, stored))))
+    }
+  }
+
+  // A file that the day already has adds nothing, and it's refused only if it disagrees.
+  claim every id: Text {
+    if (old state).photos.row(id) is some(earlier) and is_same_file(earlier, old photo) {
+      identical(state, old state) and succeeds == is_same_upload(earlier, old photo)
+    }
+  }
+
+  // A new file is accepted.
+  claim if not has_file(old state, old photo) { succeeds and state.photos.row(new_id) == old photo }
+
   if state.photos.find(it => it.contents, (photo.day, photo.file.sha256)) is some((id, earlier)) {
     if earlier.camera != photo.camera or earlier.taken != photo.taken {
       fail error.conflict(
@@ -79,6 +117,8 @@ fn save_once(edit state: State, new_id: Str, take photo: Photo) -> Response {
 }
 
 fn receipt(id: Str, photo: Photo) -> Receipt {
+  claim result.id == id and result.sha256 == photo.file.sha256
+
   Receipt { id, filename: photo.filename, sha256: photo.file.sha256 }
 }
 
