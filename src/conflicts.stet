@@ -3,27 +3,43 @@ import ./calibration { Sighting, fits, fits_all, fitting_offsets, is_offset }
 import ./spans { Spans }
 import ./yard { Stay, Yard }
 
-spec fn conflict(log: [Stay], sightings: [Sighting]) -> Bool {
+pub spec fn conflict(log: [Stay], sightings: [Sighting]) -> Bool {
   every offset: Int { not fits_all(log, sightings, offset) }
+}
+
+spec fn is_impossible(log: [Stay], sighting: Sighting) -> Bool {
+  every offset: Int { not fits(log, sighting, offset) }
 }
 
 spec fn pair_conflicts(log: [Stay], one: Sighting, other: Sighting) -> Bool {
   every offset: Int { not (fits(log, one, offset) and fits(log, other, offset)) }
 }
 
+// No picture is blamed for nothing: without any one of them, the others agree.
+spec fn needs_each(log: [Stay], group: [Sighting]) -> Bool {
+  every i in 0..group.size { not conflict(log, group.without(i)) }
+}
+
+// Whether `found` is what a person should be shown of the contradiction among `sightings`.
+pub spec fn explains(log: [Stay], sightings: [Sighting], found: [Sighting]) -> Bool {
+  conflict(log, found)
+    and needs_each(log, found)
+    and every sighting in found { sightings.has(sighting) }
+    and every one in sightings {
+      if is_impossible(log, one) { found.size == 1 }
+    }
+    and every one in sightings {
+      every other in sightings {
+        if pair_conflicts(log, one, other) { found.size <= 2 }
+      }
+    }
+}
+
 // Returns none if some offset fits. Otherwise it returns one sighting that's impossible by itself,
 // or else a pair, or else a group that needs all of its members to conflict.
 pub fn find(yard: Yard, sightings: [Sighting]) -> List<Sighting>? {
   claim (result is not none) == conflict(yard.log, sightings)
-  claim if result is some(found) {
-    conflict(yard.log, found) and every sighting in found { sightings.has(sighting) }
-  }
-
-  claim every one in sightings {
-    every other in sightings {
-      if pair_conflicts(yard.log, one, other) { result is some(found) and found.size <= 2 }
-    }
-  }
+  claim if result is some(found) { explains(yard.log, sightings, found) }
 
   if fitting_offsets(yard, sightings).first() is not none { return none }
   find_one_or_two(yard, sightings) else find_group(yard, sightings)
@@ -45,7 +61,12 @@ fn find_one_or_two(yard: Yard, sightings: [Sighting]) -> List<Sighting>? {
   claim if result is some(found) {
     found.size <= 2
       and conflict(yard.log, found)
+      and needs_each(yard.log, found)
       and every sighting in found { sightings.has(sighting) }
+  }
+
+  claim every one in sightings {
+    if is_impossible(yard.log, one) { result?.size == 1 }
   }
 
   claim if result is none {
@@ -56,8 +77,19 @@ fn find_one_or_two(yard: Yard, sightings: [Sighting]) -> List<Sighting>? {
 
   allowed = offsets_of_each(yard, sightings)
   if allowed.find_where(offsets => offsets.first() is none) is some(i) { return [sightings[i]] }
+  prove every k in 0..allowed.size {
+    allowed[k].first() is some(offset) and fits(yard.log, sightings[k], offset)
+  }
+
+  prove every k in 0..allowed.size { not pair_conflicts(yard.log, sightings[k], sightings[k]) }
   for j in 0..allowed.size {
+    invariant every later in 0..j {
+      every i in 0..=later { not pair_conflicts(yard.log, sightings[i], sightings[later]) }
+    }
+
     for i in 0..j {
+      invariant every k in 0..i { not pair_conflicts(yard.log, sightings[k], sightings[j]) }
+
       if allowed[i].find_common(allowed[j]) is none { return [sightings[i], sightings[j]] }
     }
   }
@@ -69,6 +101,7 @@ fn find_one_or_two(yard: Yard, sightings: [Sighting]) -> List<Sighting>? {
 fn find_group(yard: Yard, sightings: [Sighting]) -> List<Sighting> {
   proved require conflict(yard.log, sightings)
   claim conflict(yard.log, result) and every sighting in result { sightings.has(sighting) }
+  claim needs_each(yard.log, result)
 
   allowed = offsets_of_each(yard, sightings)
 
@@ -87,6 +120,7 @@ fn find_group(yard: Yard, sightings: [Sighting]) -> List<Sighting> {
   }
 
   var group = List<Sighting>(), fitting = calibration.every_offset()
+  spec var excuses = List<Int>()
   for i, sighting in sightings {
     invariant every kept in group { sightings.has(kept) }
     invariant every offset: Int {
@@ -97,12 +131,22 @@ fn find_group(yard: Yard, sightings: [Sighting]) -> List<Sighting> {
       not (fitting.has(offset) and fits_all(yard.log, sightings[i..], offset))
     }
 
-    if fitting.find_common(later[i]) is not none {
+    // Each picture that's kept has an offset that fits the others, and all that are still to come.
+    invariant excuses.size == group.size
+    invariant every k in 0..group.size {
+      is_offset(excuses[k])
+        and fits_all(yard.log, sightings[i..], excuses[k])
+        and every other in 0..group.size { other == k or fits(yard.log, group[other], excuses[k]) }
+    }
+
+    if fitting.find_common(later[i]) is some(_offset) {
+      spec excuses = excuses + [_offset]
       group.push(sighting)
       fitting = fitting.intersection(allowed[i])
     }
   }
 
   prove not fitting.has(0)
+  prove every k in 0..group.size { fits_all(yard.log, group.without(k), excuses[k]) }
   group
 }
