@@ -52,7 +52,7 @@ fn view(id: Str, name: Str, evidence: Evidence) -> CameraView {
 
 pub fn report(state: State, id: Str) -> CameraView {
   camera = error.found(state.cameras.get(id))
-  view(id, camera.name, sorting.evidence_of(state, camera.day, id))
+  view(id, camera.name, Sorter.for_cameras(state, camera.day, [id]).evidence(id))
 }
 
 data NewCamera is Json { name: Name }

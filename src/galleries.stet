@@ -4,9 +4,9 @@ import json { Json }
 import server/attachments
 import server/http { Request, SignedIn }
 import server/verbs { Verbs }
+import ./facts
 import ./sorting { Sorter }
 import ./state { database, Photo, State }
-import ./verdicts { Evidence }
 
 pub fn add_routes(edit router: http.Router<Text>) {
   router.read("GET /animals/:id/gallery", list)
@@ -14,14 +14,13 @@ pub fn add_routes(edit router: http.Router<Text>) {
 }
 
 // Both routes ask this, so an old link stops working when its picture leaves the gallery.
-fn is_in_gallery(state: State, animal: Str, photo: Photo, evidence: Evidence) -> Bool {
+fn is_in_gallery(state: State, animal: Str, photo: Photo, sorter: Sorter) -> Bool {
+  proved require identical(sorter.state, state) and sorter.day == photo.day
   claim result
-    == (state.days.row(photo.day)?.is_published == true and match photo.choice {
-      some(choice) => choice.animals.has(animal)
-      none => evidence.verdict(photo.taken) is :certain(animals) and animals.has(animal)
-    })
+    == (state.days.row(photo.day)?.is_published == true
+      and facts.is_picture_of(state, photo, animal))
 
-  state.is_published(photo.day) and sorting.assign(photo, evidence).animals.has(animal)
+  state.is_published(photo.day) and sorter.assign(photo).animals.has(animal)
 }
 
 // The days on which the animal is in the log or in someone's choice, oldest first.
@@ -30,6 +29,19 @@ fn days_of(state: State, animal: Str) -> List<Text> {
   for row in state.visits.all_with_key(it => it.animal, animal) { days.add(row.value().day) }
   for row in state.photos.all_with_key(it => it.chosen, animal) { days.add(row.value().day) }
   days.keys().sorted()
+}
+
+// The gallery's pictures from one day, a camera at a time, in the order they were taken.
+fn photos_on(state: State, day: Str, animal: Str) -> List<(Text, Photo)> {
+  sorter = Sorter(state, day)
+  var found = List<(Text, Photo)>()
+  for row in state.photos.all_with_key(it => it.day, day) {
+    photo = row.value()
+    if is_in_gallery(state, animal, photo, sorter) { found.push((row.key(), photo)) }
+  }
+
+  found.sort_by(((_, photo)) => (photo.camera[..], photo.taken))
+  found
 }
 
 data Picture { id: Text, day: Text, url: Text, media_type: Text, bytes: Int, sha256: Text }
@@ -51,12 +63,8 @@ fn list(_: SignedIn<Text>, request: Request, id: Str) -> Gallery {
     animal = error.found(state.animals.get(id))
     var photos = List<Picture>()
     for day in days_of(state, id) {
-      sorter = Sorter(state, day)
-      for row in state.photos.all_by(it => it.order).under(day) {
-        photo = row.value()
-        if is_in_gallery(state, id, photo, sorter.evidence(photo.camera)) {
-          photos.push(picture(id, row.key(), photo))
-        }
+      for (photo_id, photo) in photos_on(state, day, id) {
+        photos.push(picture(id, photo_id, photo))
       }
     }
 
@@ -67,8 +75,8 @@ fn list(_: SignedIn<Text>, request: Request, id: Str) -> Gallery {
 fn download(_: SignedIn<Text>, edit out: http.Stream, request: Request, id: Str, photo_id: Str) {
   photo = database.read(request, state => {
     found = error.found(state.photos.get(photo_id))
-    evidence = sorting.evidence_of(state, found.day, found.camera)
-    if not is_in_gallery(state, id, found, evidence) { fail error.not_found() }
+    sorter = Sorter.for_cameras(state, found.day, [found.camera])
+    if not is_in_gallery(state, id, found, sorter) { fail error.not_found() }
     found
   })
 

@@ -8,7 +8,7 @@ import ./camera_time
 import ./paging { PageSize }
 import ./sorting { Sorter, Status }
 import ./state { database, Photo }
-import ./verdicts { Doubt, Evidence }
+import ./verdicts { Doubt }
 
 pub fn add_routes(edit router: http.Router<Text>) {
   router.read("GET /photos/:id", show)
@@ -27,8 +27,10 @@ data PhotoView is Json {
   candidates: List<Text>?,
 }
 
-fn view(id: Str, photo: Photo, evidence: Evidence) -> PhotoView {
-  assignment = sorting.assign(photo, evidence)
+fn view(id: Str, photo: Photo, sorter: Sorter) -> PhotoView {
+  proved require photo.day == sorter.day
+
+  assignment = sorter.assign(photo)
   PhotoView {
     id,
     camera: photo.camera,
@@ -38,14 +40,16 @@ fn view(id: Str, photo: Photo, evidence: Evidence) -> PhotoView {
     animals: assignment.animals.sorted(),
     chosen_by: photo.choice?.by,
     doubt: assignment.doubt,
-    candidates: assignment.doubt.map(_ => evidence.candidates(photo.taken).sorted()),
+    candidates: assignment.doubt.map(
+      _ => sorter.evidence(photo.camera).candidates(photo.taken).sorted()
+    ),
   }
 }
 
 fn show(_: Volunteer, request: Request, id: Str) -> PhotoView {
   database.read(request, state => {
     photo = error.found(state.photos.get(id))
-    view(id, photo, sorting.evidence_of(state, photo.day, photo.camera))
+    view(id, photo, Sorter.for_cameras(state, photo.day, [photo.camera]))
   })
 }
 
@@ -59,8 +63,9 @@ fn list(_: Volunteer, request: Request, id: Str, wanted: Wanted) -> PhotoList {
     sorter = Sorter(state, id)
     rows = state.photos.all_by(it => it.order).under(id)
     page = rows.page(wanted.from, wanted.limit, (photo_id, photo) => {
+      if photo.day != id { panic("the index has a picture under its own day") }
       if wanted.status is some(status) and sorter.assign(photo).status != status { return none }
-      view(photo_id, photo, sorter.evidence(photo.camera))
+      view(photo_id, photo, sorter)
     })
 
     PhotoList { photos: page.items, next: page.next }

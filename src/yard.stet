@@ -21,10 +21,10 @@ pub fn Stay.clashes_with(self, other: Stay) -> Bool {
   @animal == other.animal and @entered < other.span().until and other.entered < @span().until
 }
 
+pub spec fn Stay.includes(self, at: Int) -> Bool { @entered <= at < (@left else end_of_time) }
+
 pub spec fn is_in_yard(log: [Stay], animal: Str, at: Int) -> Bool {
-  any stay in log {
-    stay.animal == animal and stay.entered <= at < (stay.left else end_of_time)
-  }
+  any stay in log { stay.animal == animal and stay.includes(at) }
 }
 
 // Whether a stay that's still open had begun by then.

@@ -1,0 +1,81 @@
+// The spec's terms, for the claims about what's stored. They read the rows themselves, and use none
+// of the indexes or code that the claims judge.
+import ./state { Photo, State }
+
+// Whether any of the day's visits has the animal in the yard then, by the handlers' clock.
+pub spec fn was_in_yard(state: State, day: Str, animal: Str, at: Int) -> Bool {
+  any id: Text {
+    state.visits.row(id) is some(visit)
+      and visit.day == day
+      and visit.stay.animal == animal
+      and visit.stay.includes(at)
+  }
+}
+
+pub spec fn was_visit_open(state: State, day: Str, at: Int) -> Bool {
+  any id: Text {
+    state.visits.row(id) is some(visit)
+      and visit.day == day
+      and visit.stay.left is none
+      and visit.stay.includes(at)
+  }
+}
+
+// Only an identification is evidence, and only about its own camera. A review isn't.
+pub spec fn is_evidence(photo: Photo, camera: Str) -> Bool {
+  photo.camera == camera and photo.choice is some(choice) and choice.kind is :identification
+}
+
+pub spec fn has_evidence(state: State, camera: Str) -> Bool {
+  any id: Text {
+    state.photos.row(id) is some(photo) and is_evidence(photo, camera)
+  }
+}
+
+// Whether the log has the picture's chosen animals in the yard, if the clock has this offset.
+pub spec fn agrees_with_log(state: State, day: Str, photo: Photo, offset: Int) -> Bool {
+  photo.choice is some(choice)
+    and every animal in choice.animals { was_in_yard(state, day, animal, photo.taken + offset) }
+}
+
+pub spec fn offset_fits(state: State, day: Str, camera: Str, offset: Int) -> Bool {
+  every id: Text {
+    if state.photos.row(id) is some(photo) and is_evidence(photo, camera) {
+      agrees_with_log(state, day, photo, offset)
+    }
+  }
+}
+
+// Whether the evidence is enough. Some offset fits and gives an animal, all that fit give the same
+// ones, and none puts the picture in a visit that's still open.
+pub spec fn is_settled(state: State, photo: Photo) -> Bool {
+  Photo { day, camera, taken, .. } = photo
+  has_evidence(state, camera)
+    and any offset: Int, animal: Text {
+      offset_fits(state, day, camera, offset) and was_in_yard(state, day, animal, taken + offset)
+    }
+    and every one: Int, other: Int, animal: Text {
+      if offset_fits(state, day, camera, one) and offset_fits(state, day, camera, other) {
+        was_in_yard(state, day, animal, taken + one)
+          == was_in_yard(state, day, animal, taken + other)
+      }
+    }
+    and every offset: Int {
+      if offset_fits(state, day, camera, offset) { not was_visit_open(state, day, taken + offset) }
+    }
+}
+
+pub spec fn is_doubtful(state: State, photo: Photo) -> Bool {
+  photo.choice is none and not is_settled(state, photo)
+}
+
+// A doubtful picture is nobody's.
+pub spec fn is_picture_of(state: State, photo: Photo, animal: Str) -> Bool {
+  match photo.choice {
+    some(choice) => choice.animals.has(animal)
+    none => is_settled(state, photo) and any offset: Int {
+      offset_fits(state, photo.day, photo.camera, offset)
+        and was_in_yard(state, photo.day, animal, photo.taken + offset)
+    }
+  }
+}
