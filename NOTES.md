@@ -23,7 +23,7 @@
 2. When identifications contradict each other, we're shown which, and those really do conflict.
 3. Correcting the log changes the automatic assignments at once, and never changes a person's choice.
 4. The adoption site never gets a doubtful picture, another animal's picture, or a picture from a
-   day that staff haven't published.
+   day that staff haven't published. A day can't be published while any of its pictures is doubtful.
 5. Only staff can overrule someone else's choice, or change a published day.
 6. An upload that was acknowledged isn't lost, and sending it again doesn't make a second picture.
    Its file, day, camera and timestamp never change, and only staff can remove it.

@@ -5,6 +5,7 @@ import server/http { Created, Reply, Request, Response, Staff }
 import server/saved_state { Tx }
 import server/verbs { Verbs }
 import ./access { Volunteer }
+import ./facts
 import ./paging { Paging }
 import ./sorting { Sorter }
 import ./state { database, Day, Name, State }
@@ -45,6 +46,8 @@ data Tally { identified: Int, reviewed: Int, automatic: Int, doubtful: Int }
 data Progress is Json { id: Text, name: Text, is_published: Bool, photos: Tally }
 
 fn tally(state: State, id: Str) -> Tally {
+  claim (result.doubtful > 0) == facts.needs_review(state, id)
+
   sorter = Sorter(state, id)
   statuses =
     state.photos.all_with_key(it => it.day, id).values().map(photo => sorter.assign(photo).status)
@@ -71,15 +74,24 @@ fn set_published(edit state: State, tx: Tx, id: Str, is_published: Bool) -> Resp
   http.json_of(200, view(id, day))
 }
 
+fn publish_if_reviewed(edit state: State, tx: Tx, id: Str) -> Response {
+  // Nothing else holds a day back.
+  claim succeeds
+    == (access.is_staff(tx)
+      and (old state).days.row(id) is not none
+      and not facts.needs_review(old state, id))
+  claim if succeeds { facts.is_published(state, id) }
+
+  if tally(state, id).doubtful > 0 {
+    fail error.conflict("review the doubtful pictures first", code: "needs_review")
+  }
+
+  set_published(edit state, tx, id, true)
+}
+
 // The check is in the same change, so no upload or correction can come between.
 fn publish(caller: Staff<Text>, request: Request, id: Str) -> Response {
-  database.write(request, caller, (state, tx) => {
-    if tally(state, id).doubtful > 0 {
-      fail error.conflict("review the doubtful pictures first", code: "needs_review")
-    }
-
-    set_published(edit state, tx, id, true)
-  })
+  database.write(request, caller, (state, tx) => publish_if_reviewed(edit state, tx, id))
 }
 
 fn unpublish(caller: Staff<Text>, request: Request, id: Str) -> Response {

@@ -79,3 +79,13 @@ pub spec fn is_picture_of(state: State, photo: Photo, animal: Str) -> Bool {
     }
   }
 }
+
+pub spec fn needs_review(state: State, day: Str) -> Bool {
+  any id: Text {
+    state.photos.row(id) is some(photo) and photo.day == day and is_doubtful(state, photo)
+  }
+}
+
+pub spec fn is_published(state: State, day: Str) -> Bool {
+  state.days.row(day)?.is_published == true
+}

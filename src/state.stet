@@ -4,6 +4,7 @@ import server/attachments
 import server/saved_state { Tx }
 import server/store
 import ./access
+import ./facts
 import ./yard { Instant, Stay }
 
 pub type Name = Text where not it.is_blank() and it.size <= 255, "must be 1 to 255 bytes of text"
@@ -162,6 +163,15 @@ pub State is saved_state.Stored {
       access.is_staff(tx) or only_unpublished,
     )
     proved require kept_published
+
+    // This one is only proved, since checking it would sort the whole day a second time.
+    if not tx.skips_proof {
+      proved require every day: Text {
+        if facts.is_published(after, day) and not facts.is_published(before, day) {
+          not facts.needs_review(after, day)
+        }
+      }
+    }
 
     keep_uploads(before, after, edit tx)
     guard_quotas(before, after, edit tx)
