@@ -1,4 +1,5 @@
 import server/scenarios { TestClient, anonymous }
+import server/two_worlds
 import ./scenes { Morning, PhotoDay, created_id, jpeg, named, person, with_server }
 
 with scenarios
@@ -61,5 +62,36 @@ test "a gallery gathers every published day, even one where nobody named the ani
     summer_bo = created_id(later.upload(camera, "08:15"))
     expect later.publish().status() == 200
     expect gallery(day.staff, day.bo) == [changeover, seen_bo, of_bo, summer_bo]
+  })
+}
+
+test "the site can't tell that an unpublished day has a picture" {
+  set_time_limit(120s)
+  two_worlds.run(with_server, worlds => {
+    (day, site) = (PhotoDay(), person("site", "site"))
+    _ = created_id(day.log(day.rex, "10:00", "10:10"))
+    camera = day.add_camera("Canon")
+    upload = worlds.secretly(owner: day.staff, outsiders: [site, anonymous()], () => {
+      reply = day.upload(camera, "15:00")
+      expect day.identify(created_id(reply), [day.rex]).status() == 200
+      reply
+    })
+
+    worlds.also_get(["/animals/{day.rex}/gallery/{upload.text_at("id")}"])
+  })
+}
+
+test "the site can't tell when a doubtful picture is added to a published day" {
+  set_time_limit(120s)
+  two_worlds.run(with_server, worlds => {
+    Morning { day, camera, .. } = Morning.published()
+    staff_day = PhotoDay { ..day, volunteer: day.staff }
+    site = person("site", "site")
+    upload = worlds.secretly(
+      owner: day.staff,
+      outsiders: [site, anonymous()],
+      () => staff_day.upload(camera, "15:00"),
+    )
+    worlds.also_get(["/animals/{day.rex}/gallery/{upload.text_at("id")}"])
   })
 }

@@ -26,6 +26,13 @@ const store_options = saved_state.Options {
 }
 
 fn add_routes(edit router: http.Router<Text>) {
+  // Only these routes can reach a picture's file, so a new one can't go round the gallery's check.
+  claim never uses saved_state.Database.upload_folder except [
+    galleries.download,
+    uploads.show,
+    uploads.upload,
+  ]
+
   accounts.add_routes(edit router)
   animals.add_routes(edit router)
   days.add_routes(edit router)
