@@ -160,12 +160,20 @@ fn add(by: Volunteer, request: Request, id: Str, form: NewCamera) -> Response {
 }
 
 fn show(_: Volunteer, request: Request, id: Str) -> CameraView {
+  claim if succeeds {
+    any report(_, camera) returned made { camera == id and result == made }
+  }
+
   database.read(request, state => report(state, id))
 }
 
 data CameraList is Json { cameras: List<CameraView> }
 
 fn list(_: Volunteer, request: Request, id: Str) -> CameraList {
+  claim if succeeds {
+    any reports(_, day) returned made { day == id and result.cameras == made }
+  }
+
   database.read(request, state => {
     _ = error.found(state.days.get(id))
     CameraList { cameras: reports(state, id) }

@@ -5,9 +5,10 @@ import server/http { Request }
 import server/verbs { Verbs }
 import ./access { Volunteer }
 import ./camera_time
+import ./facts
 import ./paging { PageSize }
 import ./sorting { Sorter, Status }
-import ./state { database, Photo }
+import ./state { database, Photo, State }
 import ./verdicts { Doubt }
 
 pub fn add_routes(edit router: http.Router<Text>) {
@@ -27,8 +28,18 @@ data PhotoView is Json {
   candidates: List<Text>?,
 }
 
+// Whether it shows the picture as the stored log and choices have it.
+spec fn is_true_view(shown: PhotoView, state: State, photo: Photo) -> Bool {
+  (shown.status is :doubtful) == facts.is_doubtful(state, photo)
+    and (shown.status is :identified | :reviewed) == (photo.choice is not none)
+    and every animal: Text {
+      shown.animals.has(animal) == facts.is_picture_of(state, photo, animal)
+    }
+}
+
 fn view(id: Str, photo: Photo, sorter: Sorter) -> PhotoView {
   proved require photo.day == sorter.day
+  claim result.id == id and is_true_view(result, sorter.state, photo)
 
   assignment = sorter.assign(photo)
   PhotoView {
@@ -47,6 +58,10 @@ fn view(id: Str, photo: Photo, sorter: Sorter) -> PhotoView {
 }
 
 fn show(_: Volunteer, request: Request, id: Str) -> PhotoView {
+  claim if succeeds {
+    any view(photo_id, _, _) returned made { photo_id == id and result == made }
+  }
+
   database.read(request, state => {
     photo = error.found(state.photos.get(id))
     view(id, photo, Sorter.for_cameras(state, photo.day, [photo.camera]))

@@ -100,6 +100,13 @@ spec fn Evidence.has_cause(self, doubt: Doubt, taken: Int) -> Bool {
 
 // The animals that were in the yard under some offset that fits, as a hint for a reviewer.
 pub fn Evidence.candidates(self, taken: Instant) -> List<Text> {
+  claim every animal: Text {
+    result.has(animal)
+      == (not @sightings.is_empty() and any offset: Int {
+        @allows(offset) and is_in_yard(@yard.log, animal, taken + offset)
+      })
+  }
+
   if @sightings.is_empty() { return [] }
   @yard.times.filter_map((animal, stays) => {
     _ = try @offsets.find_common(stays, taken)
