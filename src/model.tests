@@ -1,0 +1,282 @@
+// Runs random work on the real server and on a plain model of a day, and compares all that people
+// and the adoption site are shown after each step. This covers what the proofs stop short of: that
+// a route saves what it was sent, the queue, the counts, the order of a gallery and the JSON.
+import json
+import server/scenarios { TestClient, kill, start }
+import ./samples { Length, Tick }
+import ./scenes { PhotoDay, created_id, named, person, with_server }
+
+with scenarios
+
+type Pet = rex | bo
+type Lens = canon | nikon
+
+// A position among the visits or the pictures, which wraps around.
+type Pick = Int where 0 <= it <= 7
+
+// Times are whole minutes, so offsets of whole minutes stand for all the others.
+data Times { entered: Tick, length: Length? }
+
+type Step =
+  | log(Pet, Times)
+  | correct(Pick, Pet, Times)
+  | unlog(Pick)
+  | upload(Lens, Tick)
+  | identify(Pick, Pet)
+  | review(Pick, Pet?)
+  | withdraw(Pick)
+  | remove(Pick)
+  | publish
+  | unpublish
+  | restart
+
+type Steps = List<Step> where it.size <= 10
+
+data ModelVisit { id: Text, animal: Text, times: Times }
+
+data ModelPhoto {
+  id: Text,
+  lens: Lens,
+  taken: Int,
+  chosen: List<Text>? = none,
+  is_evidence: Bool = false,
+}
+
+data Sorted { status: Text, animals: List<Text> = [], doubt: Text? = none }
+
+// Written from SPEC.md and NOTES.md. It calls none of the code that it checks.
+data Model {
+  visits: List<ModelVisit> = [],
+  photos: List<ModelPhoto> = [],
+  is_published: Bool = false,
+}
+
+fn Times.has(self, at: Int) -> Bool {
+  @entered <= at and not (@length is some(n) and at >= @entered + n)
+}
+
+fn Model.visits_at(self, at: Int) -> List<ModelVisit> {
+  @visits.filter(visit => visit.times.has(at))
+}
+
+fn Model.animals_at(self, at: Int) -> List<Text> {
+  @visits_at(at).map(visit => copy visit.animal).sorted()
+}
+
+fn Model.sort(self, photo: ModelPhoto) -> Sorted {
+  if photo.chosen is some(animals) {
+    return Sorted { status: if photo.is_evidence { "identified" } else { "reviewed" }, animals }
+  }
+
+  evidence = @photos.filter(other => other.is_evidence and other.lens == photo.lens)
+  offsets = List.filled_by(81, i => i - 40).filter(offset => evidence.all(seen => {
+    (seen.chosen else []).all(animal => @animals_at(seen.taken + offset).has(animal))
+  }))
+
+  outcomes = offsets.map(offset => @animals_at(photo.taken + offset))
+  doubt = if evidence.is_empty() {
+    "no_evidence"
+  } else if offsets.is_empty() {
+    "contradiction"
+  } else if offsets.any(
+    offset => @visits_at(photo.taken + offset).any(it => it.times.length is none)
+  ) {
+    "open_visit"
+  } else if outcomes.any(animals => animals != outcomes[0]) {
+    "ambiguous"
+  } else if outcomes[0].is_empty() {
+    "empty_yard"
+  } else {
+    return Sorted { status: "automatic", animals: outcomes[0] }
+  }
+
+  Sorted { status: "doubtful", doubt }
+}
+
+fn Model.has_room(self, id: Str, animal: Str, times: Times) -> Bool {
+  not @visits.any(other => {
+    other.id != id
+      and other.animal == animal
+      and (other.times.has(times.entered) or times.has(other.times.entered))
+  })
+}
+
+// Staff do all the work, so a published day can change too.
+data Run { day: PhotoDay, cameras: List<Text>, site: TestClient, model: Model = Model {} }
+
+fn Run.animal(self, pet: Pet) -> Text {
+  if pet is :rex { @day.rex } else { @day.bo }
+}
+
+fn clock(hour: Int, minute: Int) -> Text { "{hour}:{minute.zero_pad(2)}" }
+fn Times.left(self) -> Text? { @length.map(n => clock(10, @entered + n)) }
+
+fn Run.take_step(edit self, step: Step) {
+  (visits, photos) = (@model.visits.size, @model.photos.size)
+  match step {
+    :log(pet, times) => {
+      reply = @day.log(@animal(pet), clock(10, times.entered), times.left())
+      if @model.has_room("", @animal(pet), times) {
+        @model.visits.push(ModelVisit { id: created_id(reply), animal: @animal(pet), times })
+      } else {
+        expect reply.status() == 409
+      }
+    }
+    :correct(pick, pet, times) => if visits > 0 {
+      (id, animal) = (@model.visits[pick % visits].id, @animal(pet))
+      has_room = @model.has_room(id, animal, times)
+      reply = @day.correct(id, animal, clock(10, times.entered), times.left())
+      expect reply.status() == if has_room { 200 } else { 409 }
+      if has_room {
+        @model.visits[pick % visits] = ModelVisit { id, animal, times }
+      }
+    }
+    :unlog(pick) => if visits > 0 {
+      expect @day.staff.delete("/visits/{@model.visits.remove(pick % visits).id}").status() == 204
+    }
+    :upload(lens, taken) => {
+      reply = @day.upload(@cameras[Int(lens)], clock(15, taken))
+      match @model.photos.first_where(photo => photo.lens == lens and photo.taken == taken) {
+        some(earlier) => expect reply.status() == 200 and reply.text_at("id") == earlier.id
+        none => @model.photos.push(ModelPhoto { id: created_id(reply), lens, taken })
+      }
+    }
+    :identify(pick, pet) => if photos > 0 {
+      expect @day.identify(@model.photos[pick % photos].id, [@animal(pet)]).status() == 200
+      @model.choose(pick % photos, [@animal(pet)], is_evidence: true)
+    }
+    :review(pick, pet) => if photos > 0 {
+      animals: List<Text> = if pet is some(one) { [@animal(one)] } else { [] }
+      expect @day.review(@model.photos[pick % photos].id, animals).status() == 204
+      @model.choose(pick % photos, animals)
+    }
+    :withdraw(pick) => if photos > 0 {
+      expect @day.staff.delete("/photos/{@model.photos[pick % photos].id}/choice").status() == 204
+      @model.choose(pick % photos, none)
+    }
+    :remove(pick) => if photos > 0 {
+      expect @day.staff.delete("/photos/{@model.photos.remove(pick % photos).id}").status() == 204
+    }
+    :publish => {
+      is_ready = @model.photos.all(photo => @model.sort(photo).doubt is none)
+      expect @day.publish().status() == if is_ready { 200 } else { 409 }
+      if is_ready { @model.is_published = true }
+    }
+    :unpublish => {
+      expect @day.staff.delete("/days/{@day.id}/publication").status() == 200
+      @model.is_published = false
+    }
+    :restart => {
+      kill()
+      start([])
+    }
+  }
+}
+
+fn Model.choose(edit self, at: Int, take animals: List<Text>?, is_evidence: Bool = false) {
+  @photos[at].chosen = animals
+  @photos[at].is_evidence = is_evidence
+}
+
+fn listed_ids(client: TestClient, path: Str) -> List<Text> {
+  reply = client.get(path)
+  List.filled_by(reply.int_at("photos.size"), i => reply.text_at("photos.{i}.id"))
+}
+
+fn Run.compare(self) {
+  Run { day, site, model, .. } = self
+  photos = model.photos.sorted_by(photo => (Int(photo.lens), photo.taken))
+  listed = day.staff.get("/days/{day.id}/photos")
+  expect listed.int_at("photos.size") == photos.size
+  for i, photo in photos {
+    sorted = model.sort(photo)
+    expect listed.text_at("photos.{i}.id") == photo.id
+    expect listed.text_at("photos.{i}.status") == sorted.status
+    expect listed.json_at("photos.{i}.animals") == json.encode(sorted.animals)
+    if sorted.doubt is some(doubt) { expect listed.text_at("photos.{i}.doubt") == doubt }
+  }
+
+  progress = day.staff.get("/days/{day.id}")
+  for status in ["identified", "reviewed", "automatic", "doubtful"] {
+    ids = photos.filter(photo => model.sort(photo).status == status).map(photo => copy photo.id)
+    expect listed_ids(day.staff, "/days/{day.id}/photos?status={status}") == ids
+    expect progress.int_at("photos.{status}") == ids.size
+  }
+
+  for animal in [day.rex, day.bo] {
+    gallery = photos
+      .filter(photo => model.is_published and model.sort(photo).animals.has(animal))
+      .map(photo => copy photo.id)
+    expect listed_ids(site, "/animals/{animal}/gallery") == gallery
+    for photo in photos {
+      status = site.get("/animals/{animal}/gallery/{photo.id}").status()
+      expect status == if gallery.has(photo.id) { 200 } else { 404 }
+    }
+  }
+}
+
+// Random steps alone would seldom get as far as a gallery with an automatic picture in it.
+const opening: List<Step> = [
+  :log(:rex, Times { entered: 0, length: 6 }),
+  :log(:bo, Times { entered: 6, length: 6 }),
+  :upload(:canon, 5),
+  :upload(:canon, 6),
+  :upload(:canon, 2),
+  :upload(:canon, 9),
+  :identify(0, :rex),
+  :identify(1, :bo),
+  :publish,
+]
+
+fn play(steps: [Step]) {
+  with_server(() => {
+    first = PhotoDay()
+    day = PhotoDay { ..first, volunteer: first.staff }
+
+    // Another day has the same animals at the same times, and must make no difference.
+    other = PhotoDay { ..day, id: created_id(day.staff.post("/days", named("Summer"))) }
+    _ = created_id(other.log(day.bo, "10:00", none))
+    expect other.identify(created_id(other.upload(other.add_camera("Canon"), "15:02")), [day.bo])
+        .status()
+      == 200
+
+    var run = Run {
+      day,
+      cameras: [day.add_camera("Canon"), day.add_camera("Nikon")],
+      site: person("site", "site"),
+    }
+
+    for step in opening { run.take_step(step) }
+    run.compare()
+    for step in steps {
+      run.take_step(step)
+      run.compare()
+    }
+  })
+}
+
+test "the server agrees with a plain model of a day" (steps: Steps) {
+  set_time_limit(120s)
+  play(steps)
+}
+
+test "it agrees through every kind of step, and every reason for doubt" {
+  set_time_limit(120s)
+  play([
+    :upload(:nikon, 1),
+    :upload(:canon, 12),
+    :upload(:canon, 2),
+    :log(:rex, Times { entered: 5, length: 1 }),
+    :correct(1, :bo, Times { entered: 6, length: none }),
+    :correct(1, :rex, Times { entered: 0, length: none }),
+    :identify(3, :rex),
+    :review(3, :rex),
+    :restart,
+    :unpublish,
+    :publish,
+    :correct(1, :bo, Times { entered: 6, length: 6 }),
+    :withdraw(0),
+    :remove(1),
+    :unlog(0),
+  ])
+}
