@@ -197,7 +197,6 @@ proof fn shows_the_conflict(
   claim shown.size <= 2 or not has_conflicting_pair(state, day, camera)
 
   log = evidence.yard.log
-  sorting.matches_the_store(evidence, state, day, camera)
   prove every sighting in evidence.sightings {
     every offset: Int {
       state.photos.row(sighting.photo) is some(photo)

@@ -77,16 +77,8 @@ fn find_one_or_two(yard: Yard, sightings: [Sighting]) -> List<Sighting>? {
 
   allowed = offsets_of_each(yard, sightings)
   if allowed.find_where(offsets => offsets.first() is none) is some(i) { return [sightings[i]] }
-  prove every k in 0..allowed.size {
-    allowed[k].first() is some(offset) and fits(yard.log, sightings[k], offset)
-  }
 
-  prove every k in 0..allowed.size { not pair_conflicts(yard.log, sightings[k], sightings[k]) }
   for j in 0..allowed.size {
-    invariant every later in 0..j {
-      every i in 0..=later { not pair_conflicts(yard.log, sightings[i], sightings[later]) }
-    }
-
     for i in 0..j {
       invariant every k in 0..i { not pair_conflicts(yard.log, sightings[k], sightings[j]) }
 
