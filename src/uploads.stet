@@ -44,6 +44,12 @@ fn upload(by: Volunteer, edit out: http.Stream, request: Request, id: Str, given
     database,
     (state, tx) => day_to_add_to(state, tx, id),  // Each day has its own quota.
     (state, tx, file, kind) => {
+      claim if succeeds {
+        any save_once(_, _, saved) returned response {
+          saved.file == file and identical(result, response)
+        }
+      }
+
       photo = Photo {
         day: day_to_add_to(state, tx, id),
         camera: id,
