@@ -102,27 +102,49 @@ If it's contradictory, `conflict` has the identifications that can't all be righ
 
 ## What's proved, and what's tested
 
-Proved, for any log and any identifications:
-- A picture is assigned automatically only if some offset fits, and every one that fits gives exactly
-  those animals. So if the log and the identifications are true, and the clock's error is constant,
-  no picture is automatically given to an animal that wasn't in the yard.
-- A picture is doubtful only if one of the five reasons above holds.
-- The search for a conflict finds one exactly when no offset fits, and what it finds really does
-  conflict. If any two identifications conflict, it finds no more than two.
-- A person's choice decides a picture's animals, whatever the log says.
-- The test that both gallery routes use passes a picture exactly when its day is published, and it's
-  assigned to that animal by a person or with certainty.
+The numbers are those of the rules in NOTES.md. The claims about stored data are written in the terms
+of src/facts.stet, which reads the rows themselves. Their proofs trust the library's store and indexes.
 
-Proved of every route, trusting the library's store, and checked again at each change:
-- Correcting the log never changes a person's choice.
-- Only staff can overrule someone else's choice, publish a day, or change one that's published.
+Proved, for any stored data:
+- (1, 3) A picture is assigned automatically only if some offset fits all of its own camera's stored
+  identifications, and every one that fits gives exactly those animals in its own day's whole log.
+  Reviews aren't evidence. So if the log and the identifications are true, and the clock's error is
+  constant, an automatic picture goes to just the animals that were in the yard.
+- A picture is doubtful only if nobody has chosen for it and one of the five reasons above holds.
+- (3) A person's choice decides a picture's animals, whatever the log says.
+- (2) A clock's report says `contradictory` exactly when no offset fits. It then names stored
+  identifications of that camera which really do conflict, and without any one of them the rest of
+  those named agree. If any two conflict, it names no more than two. A `narrowed` report's ranges
+  have just the offsets that fit, of those that a clock can have. Both GET routes return that report.
+- (4) A gallery lists exactly the pictures from published days that are that animal's, by a person's
+  choice or with certainty. A download sends only the file of such a picture, and the one asked for.
+  Apart from uploading and `GET /photos/:id/file`, no other route can reach the files.
+- (4) The check before publishing lets staff publish any day that has no doubtful picture.
+- (6) An upload's receipt names a picture that its change leaves in the store, with that file's hash,
+  camera and timestamp. A file that the day already has adds nothing, and is refused only if the
+  camera or the timestamp differs.
 
+Proved of every route, including any that's added later. All but the first are checked again at each
+change:
+- (4) Nobody can publish a day while any of its pictures is doubtful.
+- (3) Correcting the log never changes a person's choice.
+- (5) Only staff can overrule someone else's choice, publish a day, or change one that's published.
+- (6) A picture's file, day, camera and timestamp never change. Only staff can remove one, and not in a
+  change that also edits an animal, a day, a visit, a camera or another picture.
+- (1) A picture's camera is one of its day's, and no camera is removed or moved to another day.
+
+The proofs end at the values that a handler gives the library, and don't cover a request that panics.
 Only tested:
-- Gathering the right log and identifications from the store, reading timestamps, and writing replies.
-- That a reported conflict needs each of its pictures, and a doubtful picture's `candidates`.
-- That publishing waits for review, that a gallery lists all of its pictures, and each route's role,
-  including which roles count as staff.
-- That an acknowledged upload survives crashes and disk faults, and a repeat doesn't double it.
+- Signing in, each route's role, reading and writing timestamps, a gallery's links, and the JSON.
+- That a route saves the visit or the choice that it was sent, and that visits don't overlap.
+- Which pictures `GET /photos/:id` and a day's list pick out, the `doubt` and `candidates` that they
+  show, a day's counts, the order of lists, and the report in the reply to an identification.
+- That an acknowledged upload survives crashes and disk faults.
+- That the site can't tell that an unpublished or a doubtful picture exists.
 
-The quotas in NOTES.md are checked at run time. test/largest_day.py takes a day of 10,000 pictures
-through the built server, where sorting them all takes under 0.2 s.
+src/model.tests compares the running server with a plain model of a day, through random work.
+test/largest_day.py takes a day of 10,000 pictures through the built server, where sorting them all
+takes under 0.2 s.
+
+Checked at run time: the quotas in NOTES.md, that no route gives a day the same file twice, and that
+each picture in a day's list is from that day.
