@@ -4,68 +4,12 @@
 The script knows each camera's real error, so it checks every assignment against the truth.
 """
 import hashlib
-import http.client
-import json
-import os
 import random
-import subprocess
-import threading
-import time
-from concurrent.futures import ThreadPoolExecutor
-from datetime import datetime, timedelta
+
+from built_server import JPEG, call, create, each, log_in, stamp, start, timed
 
 ANIMALS, VISITS, CAMERAS, PHOTOS, IDENTIFIED, FILE_BYTES = 500, 2_000, 50, 10_000, 200, 64 << 20
 VISIT_SECONDS = 20
-OPENING = datetime(2027, 3, 1, 8)
-JPEG = b"\xff\xd8\xff\xe0"
-ADMIN = {"name": "admin", "password": "a long password"}
-
-connections = threading.local()
-token = ""
-
-
-def start():
-    settings = {**os.environ, "ADMIN_NAME": ADMIN["name"], "ADMIN_PASSWORD": ADMIN["password"]}
-    with open("server.log", "a") as log:
-        started = subprocess.Popen([os.environ["PROGRAM"]], env=settings, stdout=subprocess.PIPE, stderr=log)
-    assert started.stdout.readline(), "the server didn't start"
-    connections.open = None
-    return started
-
-
-def call(method, path, body=None, status=200):
-    if getattr(connections, "open", None) is None:
-        connections.open = http.client.HTTPConnection("127.0.0.1", int(os.environ["PORT"]), timeout=120)
-    headers = {"Authorization": f"Bearer {token}"} if token else {}
-    if isinstance(body, dict):
-        body, headers["Content-Type"] = json.dumps(body), "application/json"
-    connections.open.request(method, path, body, headers)
-    reply = connections.open.getresponse()
-    content = reply.read()
-    assert reply.status == status, (method, path, reply.status, content[:200])
-    return json.loads(content) if "json" in reply.getheader("Content-Type", "") else content
-
-
-def timed(label, *args, **options):
-    began = time.monotonic()
-    reply = call(*args, **options)
-    print(f"{label}: {time.monotonic() - began:.3f} s")
-    return reply
-
-
-def each(work, items):
-    with ThreadPoolExecutor(16) as pool:
-        results = list(pool.map(work, items))
-    connections.open = None  # The main thread's may have been closed as idle meanwhile.
-    return results
-
-
-def create(path, body):
-    return call("POST", path, body, 201)["id"]
-
-
-def stamp(seconds):
-    return (OPENING + timedelta(seconds=seconds)).isoformat()
 
 
 def visit(animal, index):
@@ -82,11 +26,10 @@ def all_photos(day):
 
 
 def main():
-    global token
     rng = random.Random(1)
     server = start()
     try:
-        token = call("POST", "/login", ADMIN)["token"]
+        log_in()
         day = create("/days", {"name": "The big one"})
         animals = each(lambda i: create("/animals", {"name": f"Pet {i}"}), range(ANIMALS))
         order = rng.sample(animals * (VISITS // ANIMALS), VISITS)
