@@ -1,0 +1,74 @@
+#!/usr/bin/env python3
+"""Gives an unpublished day the costliest evidence that a volunteer can, within the quotas.
+
+Twenty animals are in the yard all along, but each steps out for a millisecond a hundred times. So
+each identification of them all rules out 2,000 offsets, and a camera's leave some 400,000 ranges.
+"""
+import time
+
+from built_server import JPEG, call, create, each, log_in, stamp, start
+
+ANIMALS, ROUNDS, CAMERAS, IDENTIFIED = 20, 100, 50, 200
+ROUND_MS, STAGGER_MS, SHUTTER_MS = 20_000, 700, 3
+
+# When each visit begins. It ends a millisecond before the animal's next.
+ENTRIES = [(animal, n * ROUND_MS + animal * STAGGER_MS) for animal in range(ANIMALS) for n in range(ROUNDS)]
+
+
+def within(seconds, method, path, *args, **options):
+    began = time.monotonic()
+    reply = call(method, path, *args, **options)
+    took = time.monotonic() - began
+    print(f"{method} {path}: {took:.3f} s")
+    assert took < seconds, (method, path, took)
+    return reply
+
+
+def upload(camera, i):
+    path = f"/cameras/{camera}/photos?filename=IMG.JPG&taken_at={stamp(i * SHUTTER_MS / 1000)}"
+    return create(path, JPEG + f"{camera} {i}".encode())
+
+
+def crowded_day(animals):
+    """Returns a camera of the day, and its pictures."""
+    day = create("/days", {"name": "Crowded"})
+    cameras = [create(f"/days/{day}/cameras", {"name": f"Camera {i}"}) for i in range(CAMERAS)]
+    photos = each(lambda i: upload(cameras[i // IDENTIFIED], i % IDENTIFIED), range(CAMERAS * IDENTIFIED))
+
+    # These are cheap while the log is empty.
+    each(lambda photo: call("PUT", f"/photos/{photo}/identification", {"animals": animals}), photos)
+
+    def log(entry):
+        animal, at = entry
+        times = {"entered_at": stamp(at / 1000) + "Z", "left_at": stamp((at + ROUND_MS - 1) / 1000) + "Z"}
+        create(f"/days/{day}/visits", {"animal": animals[animal], **times})
+
+    each(log, ENTRIES)
+    return cameras[0], photos[:IDENTIFIED]
+
+
+def publish_a_picture_of(animal):
+    day = create("/days", {"name": "Quiet"})
+    photo = upload(create(f"/days/{day}/cameras", {"name": "Canon"}), 0)
+    call("PUT", f"/photos/{photo}/review", {"animals": [animal]}, 204)
+    call("PUT", f"/days/{day}/publication")
+    return photo
+
+
+def main():
+    server = start()
+    try:
+        log_in()
+        animals = [create("/animals", {"name": f"Pet {i}"}) for i in range(ANIMALS)]
+        published = publish_a_picture_of(animals[0])
+        _, photos = crowded_day(animals)
+
+        # The adoption site doesn't notice.
+        gallery = within(5, "GET", f"/animals/{animals[0]}/gallery")
+        assert [photo["id"] for photo in gallery["photos"]] == [published]
+        within(5, "GET", f"/animals/{animals[0]}/gallery/{photos[0]}", status=404)
+    finally:
+        server.kill()
+
+
+main()
