@@ -9,6 +9,9 @@ import ./sorting { Sorter }
 import ./state { database, Photo, State }
 
 pub fn add_routes(edit router: http.Router<Text>) {
+  // Volunteers can make an unpublished day slow to sort, and the site must never wait for that.
+  claim before Sorter.for_cameras(state, day, _) { facts.is_published(state, day) }
+
   router.read("GET /animals/:id/gallery", list)
   router.stream("GET /animals/:id/gallery/:photo_id", download)
 }
