@@ -21,14 +21,6 @@ spec fn belongs(state: State, animal: Str, photo: Photo) -> Bool {
   facts.is_published(state, photo.day) and facts.is_picture_of(state, photo, animal)
 }
 
-// Both routes ask this, so an old link stops working when its picture leaves the gallery.
-fn is_in_gallery(state: State, animal: Str, photo: Photo, sorter: Sorter) -> Bool {
-  proved require identical(sorter.state, state) and sorter.day == photo.day
-  claim result == belongs(state, animal, photo)
-
-  state.is_published(photo.day) and sorter.assign(photo).animals.has(animal)
-}
-
 // The days on which the animal is in the log or in someone's choice, oldest first.
 fn days_of(state: State, animal: Str) -> List<Text> {
   claim every id: Text {
@@ -83,6 +75,7 @@ fn photos_on(state: State, day: Str, animal: Str) -> List<(Text, Photo)> {
     }
   }
 
+  if not state.is_published(day) { return [] }
   sorter = Sorter(state, day)
   var found = List<(Text, Photo)>()
   for row in state.photos.all_with_key(it => it.day, day) {
@@ -93,7 +86,7 @@ fn photos_on(state: State, day: Str, animal: Str) -> List<(Text, Photo)> {
     }
 
     photo = row.value()
-    if is_in_gallery(state, animal, photo, sorter) { found.push((row.key(), photo)) }
+    if sorter.assign(photo).animals.has(animal) { found.push((row.key(), photo)) }
   }
 
   found.sort_by(((_, photo)) => (photo.camera[..], photo.taken))
@@ -149,13 +142,15 @@ fn list(_: SignedIn<Text>, request: Request, id: Str) -> Gallery {
   database.read(request, state => gallery_of(state, id))
 }
 
+// An old link stops working when its picture leaves the gallery.
 fn photo_in_gallery(state: State, animal: Str, id: Str) -> Photo {
   claim succeeds == (state.photos.row(id) is some(photo) and belongs(state, animal, photo))
   claim if succeeds { state.photos.row(id) == result }
 
   photo = error.found(state.photos.get(id))
+  if not state.is_published(photo.day) { fail error.not_found() }
   sorter = Sorter.for_cameras(state, photo.day, [photo.camera])
-  if not is_in_gallery(state, animal, photo, sorter) { fail error.not_found() }
+  if not sorter.assign(photo).animals.has(animal) { fail error.not_found() }
   photo
 }
 
