@@ -67,6 +67,10 @@ def main():
         gallery = within(5, "GET", f"/animals/{animals[0]}/gallery")
         assert [photo["id"] for photo in gallery["photos"]] == [published]
         within(5, "GET", f"/animals/{animals[0]}/gallery/{photos[0]}", status=404)
+
+        # However long the clock's report takes, a person's choice is saved.
+        report = call("PUT", f"/photos/{photos[0]}/identification", {"animals": animals[:-1]})
+        assert report["clock"] == "narrowed"
     finally:
         server.kill()
 
