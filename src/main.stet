@@ -16,6 +16,7 @@ import ./choices
 import ./days
 import ./galleries
 import ./photos
+import ./sorting { Sorter }
 import ./state { database }
 import ./uploads
 import ./visits
@@ -72,3 +73,7 @@ pub fn main() {
     })
   }
 }
+
+// Sorting can be slow, and every writer waits for a change. So the only change that sorts is
+// publishing, which is for staff, and whose check can't be done apart from it.
+claim before Sorter.for_cameras inside saved_state.Database.read, days.publish_if_reviewed { true }
