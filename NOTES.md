@@ -33,6 +33,8 @@
 - One animal's visits on a day can't overlap, so an open visit has to be closed before its next one.
 - As evidence, an open visit lasts indefinitely.
 - An identification that contradicts others is still saved, and its picture keeps those animals.
+- The report in an identification's reply is made after it's saved, so a request that repeats an
+  `idempotency-key` gets the report as it is by then. If the report fails, the choice is still saved.
 - A picture has one choice. Reviewing an identified picture, or removing it, withdraws its evidence.
 - A file is known by its bytes within a day. Sending it again returns the first picture with 200, or
   409 if the camera or the timestamp differs. To correct those, staff remove it first.

@@ -155,7 +155,7 @@ fn add(by: Volunteer, request: Request, id: Str, form: NewCamera) -> Response {
     access.check_may_change_day(state, tx, id)
     camera_id = tx.new_id()
     state.cameras.insert(camera_id, Camera { day: id, name: form.name })
-    Created(report(state, camera_id)).respond()
+    Created(CameraView { id: camera_id, name: form.name, clock: :unknown }).respond()
   })
 }
 

@@ -6,7 +6,7 @@ import server/http { Request, Response, Staff }
 import server/saved_state { Tx }
 import server/verbs { Verbs }
 import ./access { Volunteer }
-import ./cameras
+import ./cameras { CameraView }
 import ./state { database, AnimalIds, Choice, State }
 
 pub fn add_routes(edit router: http.Router<Text>) {
@@ -33,16 +33,18 @@ fn set_choice(edit state: State, tx: Tx, id: Str, take choice: Choice?) {
 
 // One that contradicts the others is saved too, since it may be they or the log that's wrong. The
 // reply is the camera's report, so the conflict is seen at once.
-fn identify(by: Volunteer, request: Request, id: Str, form: ChoiceForm) -> Response {
-  database.write(request, by.caller, (state, tx) => {
+fn identify(by: Volunteer, request: Request, id: Str, form: ChoiceForm) -> CameraView {
+  _ = database.write(request, by.caller, (state, tx) => {
     animals = form.known_animals(state)
     if animals.is_empty() {
       fail error.bad_request("name at least one animal", code: "no_animals")
     }
 
     set_choice(edit state, tx, id, Choice { kind: :identification, animals, by: tx.user_id })
-    http.json_of(200, cameras.report(state, error.found(state.photos.get(id)).camera))
+    http.empty(204)
   })
+
+  database.read(request, state => cameras.report(state, error.found(state.photos.get(id)).camera))
 }
 
 fn review(caller: Staff<Text>, request: Request, id: Str, form: ChoiceForm) -> Response {

@@ -45,3 +45,37 @@ test "when two volunteers identify a picture at once, one is told that it's take
     expect statuses.sorted() == [200, 403]
   })
 }
+
+test "when two volunteers contradict each other at once, at least one is shown the conflict" {
+  with_server(() => {
+    day = PhotoDay()
+    people = [day.volunteer, person("val", "volunteer")]
+    _ = created_id(day.log(day.rex, "10:00", "10:10"))
+    camera = day.add_camera("Canon")
+    photos = [created_id(day.upload(camera, "15:00")), created_id(day.upload(camera, "16:00"))]
+    clocks = simulate(only: [], () => {
+      tasks.map_index(2, i => {
+        people[i].put("/photos/{photos[i]}/identification", animals_form([day.rex]))
+          .text_at("clock")
+      })
+    })
+
+    expect clocks.has("contradictory")
+  })
+}
+
+test "an identification that repeats its key isn't saved again, and gets the report as it is now" {
+  with_server(() => {
+    day = PhotoDay()
+    _ = created_id(day.log(day.rex, "10:00", "10:10"))
+    photo = created_id(day.upload(day.add_camera("Canon"), "15:00"))
+    keyed = day.volunteer.with_header("idempotency-key", "the first identification")
+    path = "/photos/{photo}/identification"
+    expect keyed.put(path, animals_form([day.rex])).text_at("clock") == "narrowed"
+    expect keyed.put(path, animals_form([day.bo])).text_at("error") == "key_reused"
+
+    expect day.review(photo, [day.bo]).status() == 204
+    expect keyed.put(path, animals_form([day.rex])).text_at("clock") == "unknown"
+    expect day.sorted_as(photo) == "reviewed Bo"
+  })
+}
