@@ -61,12 +61,19 @@ def main():
         log_in()
         animals = [create("/animals", {"name": f"Pet {i}"}) for i in range(ANIMALS)]
         published = publish_a_picture_of(animals[0])
-        _, photos = crowded_day(animals)
+        camera, photos = crowded_day(animals)
 
         # The adoption site doesn't notice.
         gallery = within(5, "GET", f"/animals/{animals[0]}/gallery")
         assert [photo["id"] for photo in gallery["photos"]] == [published]
         within(5, "GET", f"/animals/{animals[0]}/gallery/{photos[0]}", status=404)
+
+        # The report has a range on each side of every offset that's ruled out.
+        first, last = max(at for _, at in ENTRIES[::ROUNDS]), ROUNDS * ROUND_MS - 2 - (IDENTIFIED - 1) * SHUTTER_MS
+        absences = [at + ROUND_MS - 1 - i * SHUTTER_MS for _, at in ENTRIES for i in range(IDENTIFIED)]
+        ruled_out = sorted(offset for offset in absences if first <= offset <= last)
+        ranges = [{"min_ms": a + 1, "max_ms": b - 1} for a, b in zip([first - 1, *ruled_out], [*ruled_out, last + 1])]
+        assert within(4, "GET", f"/cameras/{camera}")["offsets"] == ranges
 
         # However long the clock's report takes, a person's choice is saved.
         report = call("PUT", f"/photos/{photos[0]}/identification", {"animals": animals[:-1]})
