@@ -1,3 +1,4 @@
+import tasks
 import ./samples { seen, stay }
 
 fn offsets(log: [Stay], sightings: [Sighting]) -> List<(Int, Int)> {
@@ -26,4 +27,24 @@ expect offsets([stay("rex", 0, 10)], [seen(5, ["not logged"])]).is_empty()
 test "stays that overlap don't multiply the spans" {
   log = List.filled_by(100, i => stay("rex", i, 200))
   expect offsets(log, List.filled(100, seen(0, ["rex"]))) == [(0, 200)]
+}
+
+type AnimalCount = Int where 1 <= it <= 20
+
+// The quotas allow 2,000 visits, and 200 identifications of 20 animals each. Here nearly every
+// visit of a named animal splits a span, in each identification.
+test "a camera's offsets take under a second, however crowded the log" (
+  logged: AnimalCount,
+  named: AnimalCount,
+) {
+  set_time_limit(120s)
+  log = List.filled_by(2_000, i => stay("{i % logged}", i * 1_000, (i + logged) * 1_000 - 1))
+  animals = List.filled_by(min(named, logged), i => "{i}")
+  sightings = List.filled_by(200, i => seen(i * 3, animals))
+  span_count = tasks.isolated(
+    limits: tasks.Limits { cpu: :total(1s) },
+    () => fitting_offsets(Yard(log), sightings).list.size,
+  )
+
+  expect span_count >= 19_000
 }
