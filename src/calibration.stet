@@ -23,31 +23,27 @@ pub spec fn is_offset(offset: Int) -> Bool { -widest <= offset < widest }
 pub fn every_offset() -> Spans { Spans.of(Span { from: -widest, until: widest }) }
 
 // An animal that visits twice allows two spans of offsets, so what's left needn't be one span.
+// allow(deep-input): each level halves the sightings
 pub fn fitting_offsets(yard: Yard, sightings: [Sighting]) -> Spans {
   claim if not sightings.is_empty() {
     every offset: Int { result.has(offset) == fits_all(yard.log, sightings, offset) }
   }
 
   claim if sightings.is_empty() { result.has(0) }
+  claim terminates
 
-  var offsets = every_offset()
-  for done, sighting in sightings {
-    invariant every offset: Int {
-      offsets.has(offset) == (is_offset(offset) and fits_all(yard.log, sightings[..done], offset))
-    }
+  if sightings.is_empty() { return every_offset() }
+  if sightings is [sighting] { return offsets_for(yard, sighting) }
 
-    offsets = narrowed(offsets, yard, sighting)
-  }
-
-  offsets
+  // Each sighting can split the spans further, so taking them one by one would be quadratic.
+  half = sightings.size / 2
+  fitting_offsets(yard, sightings[..half]).intersection(fitting_offsets(yard, sightings[half..]))
 }
 
-fn narrowed(offsets: Spans, yard: Yard, sighting: Sighting) -> Spans {
-  claim every offset: Int {
-    result.has(offset) == (offsets.has(offset) and fits(yard.log, sighting, offset))
-  }
+fn offsets_for(yard: Yard, sighting: Sighting) -> Spans {
+  claim every offset: Int { result.has(offset) == fits(yard.log, sighting, offset) }
 
-  var left = copy offsets
+  var left = every_offset()
   for animal in sighting.animals {
     left = left.intersection(yard.times_of(animal).shifted(-sighting.taken))
   }
