@@ -161,6 +161,8 @@ fn download(_: SignedIn<Text>, edit out: http.Stream, request: Request, id: Str,
     }
   }
 
+  claim never uses files except [attachments.show]
+
   photo = database.read(request, state => photo_in_gallery(state, id, photo_id))
   attachments.show(request, database.upload_folder(), photo.file, photo.media_type, edit out)
 }

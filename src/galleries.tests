@@ -37,6 +37,20 @@ test "nothing is in a gallery while its day is unpublished" {
   })
 }
 
+test "asking for part of a picture, or whether it has changed, doesn't go round the check" {
+  with_server(() => {
+    Morning { day, of_rex, .. } = Morning.published()
+    (site, path) = (person("site", "site"), "/animals/{day.rex}/gallery/{of_rex}")
+    etag = site.get(path).header("etag")
+    for_part = site.with_header("range", "bytes=0-3").with_header("if-range", etag)
+    if_changed = site.with_header("if-none-match", etag)
+    expect for_part.get(path).status() == 206 and if_changed.get(path).status() == 304
+
+    expect day.staff.delete("/days/{day.id}/publication").status() == 200
+    expect for_part.get(path).status() == 404 and if_changed.get(path).status() == 404
+  })
+}
+
 test "a picture that becomes doubtful leaves the gallery, and people's choices stay" {
   with_server(() => {
     Morning { day, rex_visit, seen_rex, of_rex, changeover, .. } = Morning.published()

@@ -33,6 +33,12 @@ fn add_routes(edit router: http.Router<Text>) {
     uploads.show,
     uploads.upload,
   ]
+  claim never uses files except [
+    galleries.download,
+    uploads.show,
+    uploads.upload,
+    saved_state.Store,
+  ]
 
   accounts.add_routes(edit router)
   animals.add_routes(edit router)
