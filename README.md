@@ -36,12 +36,21 @@ for file in card/*.JPG; do
     --data-binary "@$file"
 done
 
-for id in $(api /days/$day/photos | jq -r '.photos[] | select(.filename | test("000[13]")) | .id'); do
+# Lists the day's pictures, a page at a time.
+photos() {
+  from=
+  while page=$(api "/days/$day/photos?from=$from"); do
+    printf %s "$page" | jq '.photos[]'
+    from=$(printf %s "$page" | jq -er .next) || break
+  done
+}
+
+for id in $(photos | jq -r 'select(.filename | test("000[13]")) | .id'); do
   api /photos/$id/identification -X PUT --json '{"animals":["'$rex'"]}'
 done
 
 # Review what's doubtful. Here each is simply left out.
-for id in $(api "/days/$day/photos?status=doubtful" | jq -r '.photos[].id'); do
+for id in $(photos | jq -r 'select(.status == "doubtful") | .id'); do
   api /photos/$id/review -X PUT --json '{"animals":[]}'
 done
 
@@ -82,8 +91,8 @@ The roles are `site`, `volunteer`, `staff` and `admin`, and each may do what tho
 | `GET /animals/:id/gallery` | site | Each picture's `url`, size and SHA-256 |
 | `GET /animals/:id/gallery/:photo_id` | site | The picture |
 
-A paged list takes `limit`, and `from`, which is the previous page's `next`. An error is
-`{error, message}`.
+A paged list takes `limit`, and `from`, which is the previous page's `next`. A page may be shorter than
+`limit`, so go on until there's no `next`. An error is `{error, message}`.
 
 **A clock's report** has `clock`, which is `unknown`, `narrowed` or `contradictory`. If it's narrowed,
 `offsets` has the ranges of milliseconds that can be added to the camera's time to get the handlers'.
