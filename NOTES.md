@@ -15,7 +15,25 @@
 - **Where does a camera's timestamp come from?** The uploader sends it beside the file. The service
   doesn't read EXIF data.
 - **Can a clock drift?** Taken as no: a camera has one offset for the whole day. If its clock is set
-  during the day, add it as a second camera.
+  during the day, add it as a second camera. If nobody does, its later pictures can go to the wrong
+  animal with no warning.
+- **How exact is the log?** Taken as exact, and so are the timestamps. If a handler logs a changeover
+  40 s early, pictures near other changeovers can go to the wrong animal. A margin around each entry
+  and exit would send those for review, at the cost of a longer queue.
+- **Should a review count against the clock?** Taken as no. So staff can review a picture as Cy where
+  the clock says Rex, and its neighbors stay Rex's with no warning. Reviewing the right picture of a
+  conflicting pair ends the conflict in favor of the wrong one. And leaving an identified picture out
+  withdraws its evidence, which can take others out of a published gallery. The alternative is to
+  keep a picture's identification apart from its review.
+- **Should a gallery's files lose their location?** They're sent as they were uploaded, with any
+  location that the camera put in them. That could be a foster home's. Stripping it would change the
+  files, and their hashes.
+- **Who can remove an admin?** Nobody, and nobody else can change their password, so one who leaves
+  keeps their access. The alternative is a higher role for the account that `ADMIN_NAME` makes.
+- **Should there be a limit on one animal's visits, or on a clock's ranges?** There's none but the
+  day's. A volunteer who fills the quotas with overlapping visits can make that day's lists and
+  reports run out of memory, and publishing it fail, until visits are removed. It doesn't affect the
+  galleries or other days. A limit could refuse a real log.
 
 ## Rules that must always hold
 1. A picture is assigned automatically only if every clock offset that fits the identifications
@@ -27,6 +45,8 @@
 5. Only staff can overrule someone else's choice, or change a published day.
 6. An upload that was acknowledged isn't lost, and sending it again doesn't make a second picture.
    Its file, day, camera and timestamp never change, and only staff can remove it.
+7. The adoption site never waits for an unpublished day to be sorted, and other writers wait for no
+   sorting but the check before publishing.
 
 ## Other rules
 - A visit includes the moment of entering, and not that of leaving. Times are kept to the millisecond.
@@ -39,7 +59,8 @@
 - A file is known by its bytes within a day. Sending it again returns the first picture with 200, or
   409 if the camera or the timestamp differs. To correct those, staff remove it first.
 - What staff change in a published day shows in the galleries at once, without publishing again.
-- A gallery has the files as they were uploaded, including any location that the camera put in them.
+- A picture that staff removed comes back if its card is uploaded again. To keep one out, review it
+  with no animals.
 - Staff can give a role up to their own, and remove only accounts below it. A removed person's
   choices stay. Someone who forgets their password needs a new account.
 - Animals, days and cameras can't be removed.

@@ -128,13 +128,15 @@ Proved, for any stored data:
 - (4) A gallery lists exactly the pictures from published days that are that animal's, by a person's
   choice or with certainty. A download sends only the file of such a picture, and the one asked for.
   Apart from uploading and `GET /photos/:id/file`, no other route can reach the files.
+- (7) Neither gallery route sorts an unpublished day.
 - (4) The check before publishing lets staff publish any day that has no doubtful picture.
 - (6) An upload's receipt names a picture that its change leaves in the store, with that file's hash,
   camera and timestamp. A file that the day already has adds nothing, and is refused only if the
   camera or the timestamp differs.
 
-Proved of every route, including any that's added later. All but the first are checked again at each
-change:
+Proved of every route, including any that's added later. All but the first two are checked again at
+each change:
+- (7) No change does any sorting, apart from the check before publishing.
 - (4) Nobody can publish a day while any of its pictures is doubtful.
 - (3) Correcting the log never changes a person's choice.
 - (5) Only staff can overrule someone else's choice, publish a day, or change one that's published.
@@ -149,11 +151,13 @@ Only tested:
 - Which pictures `GET /photos/:id` and a day's list pick out, the `doubt` and `candidates` that they
   show, a day's counts, the order of lists, and the report in the reply to an identification.
 - That an acknowledged upload survives crashes and disk faults.
-- That the site can't tell that an unpublished or a doubtful picture exists.
+- That the site's replies don't show that an unpublished or a doubtful picture exists.
+- How long sorting takes.
 
 src/model.tests compares the running server with a plain model of a day, through random work.
 test/largest_day.py takes a day of 10,000 pictures through the built server, where sorting them all
-takes under 0.2 s.
+takes under 0.2 s. test/crowded_log.py tries a log that's made to be slow to sort, and
+test/readme_day.py runs the commands above.
 
 Checked at run time: the quotas in NOTES.md, that no route gives a day the same file twice, and that
 each picture in a day's list is from that day.
