@@ -32,8 +32,8 @@
   keeps their access. The alternative is a higher role for the account that `ADMIN_NAME` makes.
 - **Should there be a limit on one animal's visits, or on a clock's ranges?** There's none but the
   day's. A volunteer who fills the quotas with overlapping visits can make that day's lists and
-  reports run out of memory, and publishing it fail, until visits are removed. It doesn't affect the
-  galleries or other days. A limit could refuse a real log.
+  reports run out of memory, and publishing it fail, until visits are removed. Galleries and other days
+  keep working, but each such request can take 256 MiB. A limit could refuse a real log.
 
 ## Rules that must always hold
 1. A picture is assigned automatically only if every clock offset that fits the identifications

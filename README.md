@@ -136,7 +136,7 @@ Proved, for any stored data:
 
 Proved of every route, including any that's added later. All but the first two are checked again at
 each change:
-- (7) No change does any sorting, apart from the check before publishing.
+- (7) No change gathers the evidence to sort a day, apart from the check before publishing.
 - (4) Nobody can publish a day while any of its pictures is doubtful.
 - (3) Correcting the log never changes a person's choice.
 - (5) Only staff can overrule someone else's choice, publish a day, or change one that's published.
