@@ -7,6 +7,7 @@ import server/saved_state { Tx }
 import server/verbs { Verbs }
 import ./access { Volunteer }
 import ./cameras { CameraView }
+import ./facts
 import ./state { database, AnimalIds, Choice, State }
 
 pub fn add_routes(edit router: http.Router<Text>) {
@@ -47,10 +48,39 @@ fn identify(by: Volunteer, request: Request, id: Str, form: ChoiceForm) -> Camer
   database.read(request, state => cameras.report(state, error.found(state.photos.get(id)).camera))
 }
 
+// Whether the same offsets fit each clock, and every picture but this one is sorted as it was.
+spec fn is_rest_as_before(before: State, after: State, id: Str) -> Bool {
+  every camera: Text {
+    facts.has_evidence(after, camera) == facts.has_evidence(before, camera)
+  }
+    and every day: Text, camera: Text, offset: Int {
+      facts.offset_fits(after, day, camera, offset)
+        == facts.offset_fits(before, day, camera, offset)
+    }
+    and every other: Text, animal: Text {
+      if other != id and before.photos.row(other) is some(photo) {
+        after.photos.row(other) == photo
+          and facts.is_doubtful(after, photo) == facts.is_doubtful(before, photo)
+          and facts.is_picture_of(after, photo, animal)
+            == facts.is_picture_of(before, photo, animal)
+      }
+    }
+}
+
+fn save_review(edit state: State, tx: Tx, id: Str, animals: AnimalIds) {
+  // The harm that must never happen. Leaving a picture out, or confirming it, affects nothing else.
+  claim if (old state).photos.row(id) is some(photo)
+      and (animals.is_empty()
+        or every animal in facts.identified_as(photo) { animals.has(animal) }) {
+    is_rest_as_before(old state, state, id)
+  }
+
+  set_choice(edit state, tx, id, Choice { kind: :review, animals, by: tx.user_id })
+}
+
 fn review(caller: Staff<Text>, request: Request, id: Str, form: ChoiceForm) -> Response {
   database.write(request, caller, (state, tx) => {
-    animals = form.known_animals(state)
-    set_choice(edit state, tx, id, Choice { kind: :review, animals, by: tx.user_id })
+    save_review(edit state, tx, id, form.known_animals(state))
     http.empty(204)
   })
 }

@@ -21,9 +21,15 @@ pub spec fn was_visit_open(state: State, day: Str, at: Int) -> Bool {
   }
 }
 
+// The animals of the picture's identification, or an empty list if it has none.
+pub spec fn identified_as(photo: Photo) -> [Text] {
+  choice = photo.choice else return []
+  if choice.kind is :identification { choice.animals } else { [] }
+}
+
 // Only an identification is evidence, and only about its own camera. A review isn't.
 pub spec fn is_evidence(photo: Photo, camera: Str) -> Bool {
-  photo.camera == camera and photo.choice is some(choice) and choice.kind is :identification
+  photo.camera == camera and not identified_as(photo).is_empty()
 }
 
 pub spec fn has_evidence(state: State, camera: Str) -> Bool {
@@ -32,10 +38,9 @@ pub spec fn has_evidence(state: State, camera: Str) -> Bool {
   }
 }
 
-// Whether the log has the picture's chosen animals in the yard, if the clock has this offset.
+// Whether the log has the picture's identified animals in the yard, if the clock has this offset.
 pub spec fn agrees_with_log(state: State, day: Str, photo: Photo, offset: Int) -> Bool {
-  photo.choice is some(choice)
-    and every animal in choice.animals { was_in_yard(state, day, animal, photo.taken + offset) }
+  every animal in identified_as(photo) { was_in_yard(state, day, animal, photo.taken + offset) }
 }
 
 pub spec fn offset_fits(state: State, day: Str, camera: Str, offset: Int) -> Bool {

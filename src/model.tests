@@ -9,6 +9,7 @@ import ./scenes { PhotoDay, created_id, named, person, with_server }
 with scenarios
 
 type Pet = rex | bo
+type Pets = List<Pet> where it.size <= 2
 type Lens = canon | nikon
 
 // A position among the visits or the pictures, which wraps around.
@@ -22,8 +23,8 @@ type Step =
   | correct(Pick, Pet, Times)
   | unlog(Pick)
   | upload(Lens, Tick)
-  | identify(Pick, Pet)
-  | review(Pick, Pet?)
+  | identify(Pick, Pet, Pet?)
+  | review(Pick, Pets)
   | withdraw(Pick)
   | remove(Pick)
   | publish
@@ -38,8 +39,8 @@ data ModelPhoto {
   id: Text,
   lens: Lens,
   taken: Int,
-  chosen: List<Text>? = none,
-  is_evidence: Bool = false,
+  identified_as: List<Text> = [],
+  review: List<Text>? = none,
 }
 
 data Sorted { status: Text, animals: List<Text> = [], doubt: Text? = none }
@@ -64,13 +65,15 @@ fn Model.animals_at(self, at: Int) -> List<Text> {
 }
 
 fn Model.sort(self, photo: ModelPhoto) -> Sorted {
-  if photo.chosen is some(animals) {
-    return Sorted { status: if photo.is_evidence { "identified" } else { "reviewed" }, animals }
+  if photo.review is some(animals) { return Sorted { status: "reviewed", animals } }
+  if not photo.identified_as.is_empty() {
+    return Sorted { status: "identified", animals: photo.identified_as }
   }
 
-  evidence = @photos.filter(other => other.is_evidence and other.lens == photo.lens)
+  evidence =
+    @photos.filter(other => not other.identified_as.is_empty() and other.lens == photo.lens)
   offsets = List.filled_by(81, i => i - 40).filter(offset => evidence.all(seen => {
-    (seen.chosen else []).all(animal => @animals_at(seen.taken + offset).has(animal))
+    seen.identified_as.all(animal => @animals_at(seen.taken + offset).has(animal))
   }))
 
   outcomes = offsets.map(offset => @animals_at(photo.taken + offset))
@@ -108,6 +111,12 @@ fn Run.animal(self, pet: Pet) -> Text {
   if pet is :rex { @day.rex } else { @day.bo }
 }
 
+fn Run.animals(self, pets: [Pet]) -> List<Text> {
+  Pet.all.filter(pet => pets.has(pet)).map(pet => @animal(pet)).sorted()
+}
+
+fn Run.reports(self) -> Text { @day.staff.get("/days/{@day.id}/cameras").body }
+
 fn clock(hour: Int, minute: Int) -> Text { "{hour}:{minute.zero_pad(2)}" }
 fn Times.left(self) -> Text? { @length.map(n => clock(10, @entered + n)) }
 
@@ -141,18 +150,15 @@ fn Run.take_step(edit self, step: Step) {
         none => @model.photos.push(ModelPhoto { id: created_id(reply), lens, taken })
       }
     }
-    :identify(pick, pet) => if photos > 0 {
-      expect @day.identify(@model.photos[pick % photos].id, [@animal(pet)]).status() == 200
-      @model.choose(pick % photos, [@animal(pet)], is_evidence: true)
+    :identify(pick, pet, other) => if photos > 0 {
+      animals = @animals([pet, other else pet])
+      expect @day.identify(@model.photos[pick % photos].id, animals).status() == 200
+      @model.replace_choice(pick % photos, identified_as: animals)
     }
-    :review(pick, pet) => if photos > 0 {
-      animals: List<Text> = if pet is some(one) { [@animal(one)] } else { [] }
-      expect @day.review(@model.photos[pick % photos].id, animals).status() == 204
-      @model.choose(pick % photos, animals)
-    }
+    :review(pick, pets) => if photos > 0 { @review(pick % photos, @animals(pets)) }
     :withdraw(pick) => if photos > 0 {
       expect @day.staff.delete("/photos/{@model.photos[pick % photos].id}/choice").status() == 204
-      @model.choose(pick % photos, none)
+      @model.replace_choice(pick % photos, identified_as: [])
     }
     :remove(pick) => if photos > 0 {
       expect @day.staff.delete("/photos/{@model.photos.remove(pick % photos).id}").status() == 204
@@ -173,9 +179,20 @@ fn Run.take_step(edit self, step: Step) {
   }
 }
 
-fn Model.choose(edit self, at: Int, take animals: List<Text>?, is_evidence: Bool = false) {
-  @photos[at].chosen = animals
-  @photos[at].is_evidence = is_evidence
+fn Model.replace_choice(edit self, at: Int, take identified_as: List<Text>) {
+  @photos[at].identified_as = identified_as
+  @photos[at].review = none
+}
+
+fn Run.review(edit self, at: Int, animals: List<Text>) {
+  (photo, reports) = (@model.photos[at], @reports())
+  expect @day.review(photo.id, animals).status() == 204
+  @model.photos[at].review = animals
+  if animals.is_empty() or photo.identified_as.all(animal => animals.has(animal)) {
+    expect @reports() == reports
+  } else {
+    @model.photos[at].identified_as.retain(animal => animals.has(animal))
+  }
 }
 
 fn listed_ids(client: TestClient, path: Str) -> List<Text> {
@@ -223,8 +240,8 @@ const opening: List<Step> = [
   :upload(:canon, 6),
   :upload(:canon, 2),
   :upload(:canon, 9),
-  :identify(0, :rex),
-  :identify(1, :bo),
+  :identify(0, :rex, none),
+  :identify(1, :bo, none),
   :publish,
 ]
 
@@ -269,8 +286,9 @@ test "it agrees through every kind of step, and every reason for doubt" {
     :log(:rex, Times { entered: 5, length: 1 }),
     :correct(1, :bo, Times { entered: 6, length: none }),
     :correct(1, :rex, Times { entered: 0, length: none }),
-    :identify(3, :rex),
-    :review(3, :rex),
+    :identify(3, :rex, none),
+    :review(3, [:rex]),
+    :review(3, [:bo]),
     :restart,
     :unpublish,
     :publish,
@@ -279,4 +297,16 @@ test "it agrees through every kind of step, and every reason for doubt" {
     :remove(1),
     :unlog(0),
   ])
+}
+
+test "it agrees through any two reviews of an identified picture" {
+  set_time_limit(120s)
+  reviews: List<Pets> = [[], [:rex], [:bo], [:rex, :bo]]
+  (also, first) = (each(none, some(Pet.bo)), reviews[each(0..4)])
+  var steps = List<Step>()
+  for second in reviews {
+    steps.append([:identify(0, :rex, also), :review(0, first), :review(0, second)])
+  }
+
+  play(steps)
 }

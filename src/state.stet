@@ -164,17 +164,34 @@ pub State is saved_state.Stored {
     )
     proved require kept_published
 
-    // This one is only proved, since checking it would sort the whole day a second time.
+    // These are only proved. Checking the first would sort the whole day a second time.
     if not tx.skips_proof {
       proved require every day: Text {
         if facts.is_published(after, day) and not facts.is_published(before, day) {
           not facts.needs_review(after, day)
         }
       }
+
+      proved require reviews_only_cut(before, after)
     }
 
     keep_uploads(before, after, edit tx)
     guard_quotas(before, after, edit tx)
+  }
+}
+
+// A new review takes from an identification just the animals that it disagrees with, and adds none.
+spec fn reviews_only_cut(before: State, after: State) -> Bool {
+  every id: Text, animal: Text {
+    if after.photos.row(id) is some(now)
+        and now.choice is some(review)
+        and review.kind is :review
+        and before.photos.row(id)?.choice != review {
+      facts.identified_as(now).has(animal)
+        == (before.photos.row(id) is some(was)
+          and facts.identified_as(was).has(animal)
+          and (review.animals.is_empty() or review.animals.has(animal)))
+    }
   }
 }
 
