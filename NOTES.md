@@ -20,11 +20,6 @@
 - **How exact is the log?** Taken as exact, and so are the timestamps. If a handler logs a changeover
   40 s early, pictures near other changeovers can go to the wrong animal. A margin around each entry
   and exit would send those for review, at the cost of a longer queue.
-- **Should a review count against the clock?** Taken as no. So staff can review a picture as Cy where
-  the clock says Rex, and its neighbors stay Rex's with no warning. Reviewing the right picture of a
-  conflicting pair ends the conflict in favor of the wrong one. And leaving an identified picture out
-  withdraws its evidence, which can take others out of a published gallery. The alternative is to
-  keep a picture's identification apart from its review.
 - **Should a gallery's files lose their location?** They're sent as they were uploaded, with any
   location that the camera put in them. That could be a foster home's. Stripping it would change the
   files, and their hashes.
@@ -36,8 +31,9 @@
   keep working, but each such request can take 256 MiB. A limit could refuse a real log.
 
 ## Rules that must always hold
-1. A picture is assigned automatically only if every clock offset that fits the identifications
-   gives the same animals. If no offset fits, nothing from that camera is assigned automatically.
+1. A picture is assigned automatically only if every clock offset that fits all its camera's
+   identifications, reviewed or not, gives the same animals. If no offset fits, nothing from that
+   camera is assigned automatically.
 2. When identifications contradict each other, we're shown which, and those really do conflict.
 3. Correcting the log changes the automatic assignments at once, and never changes a person's choice.
 4. The adoption site never gets a doubtful picture, another animal's picture, or a picture from a
@@ -47,6 +43,8 @@
    Its file, day, camera and timestamp never change, and only staff can remove it.
 7. The adoption site never waits for an unpublished day to be sorted, and other writers wait for no
    sorting but the check before publishing.
+8. Reviewing a picture with no animals, or with all those it was identified as, never changes its
+   camera's clock report or another picture's assignment.
 
 ## Other rules
 - A visit includes the moment of entering, and not that of leaving. Times are kept to the millisecond.
@@ -55,7 +53,13 @@
 - An identification that contradicts others is still saved, and its picture keeps those animals.
 - The report in an identification's reply is made after it's saved, so a request that repeats an
   `idempotency-key` gets the report as it is by then. If the report fails, the choice is still saved.
-- A picture has one choice. Reviewing an identified picture, or removing it, withdraws its evidence.
+- A picture's review alone decides which galleries get it, and never adds evidence. A review with no
+  animals leaves the identification as it was. One that names animals cuts it down to those that both
+  name, and withdraws it if none is left. A later review doesn't bring back what was cut.
+- What a review leaves of an identification narrows the clock, can be named in a conflict, and counts
+  toward the camera's 200.
+- Withdrawing a picture's choice, or removing the picture, takes away both its identification and its
+  review. Identifying it again replaces both. Once it's reviewed, only staff can do those.
 - A file is known by its bytes within a day. Sending it again returns the first picture with 200, or
   409 if the camera or the timestamp differs. To correct those, staff remove it first.
 - What staff change in a published day shows in the galleries at once, without publishing again.

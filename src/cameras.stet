@@ -39,8 +39,7 @@ spec fn is_identification(shown: ConflictingPhoto, state: State, camera: Str) ->
   state.photos.row(shown.photo) is some(photo)
     and facts.is_evidence(photo, camera)
     and shown.taken_at == camera_time.format(photo.taken)
-    and photo.choice is some(choice)
-    and shown.animals == choice.animals
+    and shown.animals == facts.identified_as(photo)
 }
 
 spec fn allows(shown: ConflictingPhoto, state: State, day: Str, offset: Int) -> Bool {

@@ -1,5 +1,6 @@
 // A person's choice of the animals in a picture. An identification is also evidence about the
 // camera's clock. A review isn't, so it suits a picture from outside the yard, or one to leave out.
+// It keeps the picture's identification, apart from any animals that it disagrees with.
 import error
 import json { Json }
 import server/http { Request, Response, Staff }
@@ -75,7 +76,9 @@ fn save_review(edit state: State, tx: Tx, id: Str, animals: AnimalIds) {
     is_rest_as_before(old state, state, id)
   }
 
-  set_choice(edit state, tx, id, Choice { kind: :review, animals, by: tx.user_id })
+  identified_as = error.found(state.photos.get(id)).identified_as()
+  kept = identified_as.filter(animal => animals.is_empty() or animals.has(animal))
+  set_choice(edit state, tx, id, Choice { kind: :review, animals, by: tx.user_id, kept })
 }
 
 fn review(caller: Staff<Text>, request: Request, id: Str, form: ChoiceForm) -> Response {

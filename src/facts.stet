@@ -21,10 +21,10 @@ pub spec fn was_visit_open(state: State, day: Str, at: Int) -> Bool {
   }
 }
 
-// The animals of the picture's identification, or an empty list if it has none.
+// The animals of the picture's identification, reviewed or not, or an empty list if it has none.
 pub spec fn identified_as(photo: Photo) -> [Text] {
   choice = photo.choice else return []
-  if choice.kind is :identification { choice.animals } else { [] }
+  if choice.kind is :identification { choice.animals } else { choice.kept }
 }
 
 // Only an identification is evidence, and only about its own camera. A review isn't.

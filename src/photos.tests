@@ -52,7 +52,7 @@ test "correcting the log sorts the pictures again, and leaves people's choices a
   })
 }
 
-test "a review says nothing about the clock" {
+test "a review adds no evidence about the clock" {
   with_server(() => {
     Morning { day, seen_bo, of_rex, of_bo, .. } = Morning()
 
@@ -60,8 +60,8 @@ test "a review says nothing about the clock" {
     expect day.review(of_rex, [day.bo]).status() == 204
     expect day.sorted_as(of_bo) == "automatic Bo"
 
-    // Reviewing an identified picture withdraws its evidence.
-    expect day.review(seen_bo, [day.bo]).status() == 204
+    // It does withdraw an identification that it disagrees with.
+    expect day.review(seen_bo, [day.rex]).status() == 204
     expect day.sorted_as(of_bo) == "doubtful ambiguous"
   })
 }

@@ -34,8 +34,7 @@ pub spec fn is_stored(sighting: Sighting, state: State, camera: Str) -> Bool {
   state.photos.row(sighting.photo) is some(photo)
     and facts.is_evidence(photo, camera)
     and sighting.taken == photo.taken
-    and photo.choice is some(choice)
-    and sighting.animals == choice.animals
+    and sighting.animals == facts.identified_as(photo)
 }
 
 // Whether the sightings are all of the camera's stored identifications, and nothing else.
@@ -51,8 +50,7 @@ fn sightings_of(state: State, camera: Str) -> List<Sighting> {
   claim are_sightings_of(result, state, camera)
 
   state.photos.all_with_key(it => it.identified, camera).to_list().map(((id, photo)) => {
-    choice = photo.choice else panic("only a picture with a choice is indexed as identified")
-    Sighting { photo: id, taken: photo.taken, animals: choice.animals }
+    Sighting { photo: id, taken: photo.taken, animals: photo.identified_as() }
   })
 }
 

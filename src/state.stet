@@ -17,9 +17,12 @@ pub data Camera { day: Text, name: Name }
 pub type AnimalIds = List<Text> where it.size <= 20, "can't have more than 20 animals"
 pub type ChoiceKind = identification | review
 
-// `by` is the id of the account that chose.
-pub data Choice { kind: ChoiceKind, animals: AnimalIds, by: Text }
-  where kind is :review or not animals.is_empty()
+pub data Choice {
+  kind: ChoiceKind,
+  animals: AnimalIds,    // whose galleries get the picture
+  by: Text,              // the id of the account that chose
+  kept: AnimalIds = [],  // what a review has left of the picture's identification
+} where kind is :review or (not animals.is_empty() and kept.is_empty())
 
 // Only a person's choice is stored. An automatic assignment is worked out whenever it's needed, so
 // it can't be out of date, and has no way to overwrite a choice.
@@ -31,6 +34,17 @@ pub data Photo {
   file: attachments.File,
   media_type: Text,
   choice: Choice? = none,
+}
+
+// The animals of its identification, reviewed or not. It's empty if the picture isn't evidence.
+pub fn Photo.identified_as(self) -> AnimalIds {
+  claim result == facts.identified_as(self)
+
+  choice = @choice else return []
+  match choice.kind {
+    :identification => choice.animals
+    :review => choice.kept
+  }
 }
 
 pub data VisitIndexes { day: store.Index<Text>, animal: store.Index<Text> }
@@ -69,9 +83,7 @@ PhotoIndexes is store.Indexes<Text, Photo> {
     }
 
     claim every camera: Text {
-      @identified.has(camera)
-        == ((old @identified).has(camera)
-          or (camera == photo.camera and photo.choice?.kind == :identification))
+      @identified.has(camera) == ((old @identified).has(camera) or facts.is_evidence(photo, camera))
     }
 
     claim every animal: Text {
@@ -83,8 +95,8 @@ PhotoIndexes is store.Indexes<Text, Photo> {
     @day.add(photo.day)
     @order.add((photo.day, photo.camera, photo.taken))
     @contents.add_unique((photo.day, photo.file.sha256))
+    if not photo.identified_as().is_empty() { @identified.add(photo.camera) }
     choice = photo.choice else return
-    if choice.kind is :identification { @identified.add(photo.camera) }
     for animal in choice.animals { @chosen.add(animal) }
   }
 }

@@ -98,6 +98,15 @@ test "a day may reach each quota, but not pass it" {
   )
 }
 
+test "an identification that a review keeps counts toward the camera's quota" {
+  kept: AnimalIds = if each(false, true) { ["rex"] } else { [] }
+  expect kept.is_empty() == is_allowed("sam", :staff, state => {
+    review = Choice { kind: :review, animals: [], by: "sam", kept }
+    _ = state.photos.update("0", photo => photo.choice = review)
+    for i in 1..=200 { add_photo(edit state, i, "sam") }
+  })
+}
+
 fn set_published(edit state: State, is_published: Bool) {
   state.days.put("day", Day { name: "Spring", is_published })
 }
