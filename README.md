@@ -83,9 +83,9 @@ The roles are `site`, `volunteer`, `staff` and `admin`, and each may do what tho
 | `POST /cameras/:id/photos?filename=&taken_at=` | volunteer | A JPEG, PNG or WebP file. `taken_at` has no zone, as in `2027-03-01T10:00:00` or `2027:03:01+10:00:00` |
 | `GET /days/:id/photos` | volunteer | Paged. `?status=doubtful` is the queue for review |
 | `GET /photos/:id`, `GET /photos/:id/file` | volunteer | How it's sorted, and the picture itself |
-| `PUT /photos/:id/identification` | volunteer | `{animals}`, as evidence about the clock. Returns the clock's report |
-| `PUT /photos/:id/review` | staff | `{animals}`, not as evidence. An empty list leaves the picture out |
-| `DELETE /photos/:id/choice` | volunteer | Withdraws an identification or a review |
+| `PUT /photos/:id/identification` | volunteer | `{animals}`, as evidence about the clock. Replaces any identification and review. Returns the clock's report |
+| `PUT /photos/:id/review` | staff | `{animals}`, which adds no evidence. An empty list leaves the picture out |
+| `DELETE /photos/:id/choice` | volunteer | Withdraws both its identification and its review |
 | `DELETE /photos/:id` | staff | |
 | `PUT /days/:id/publication`, `DELETE /days/:id/publication` | staff | 409 `needs_review` while a picture is doubtful |
 | `GET /animals/:id/gallery` | site | Each picture's `url`, size and SHA-256 |
@@ -108,6 +108,13 @@ If it's contradictory, `conflict` has the identifications that can't all be righ
 | `open_visit` | It may be from after an animal entered whose leaving isn't logged |
 | `ambiguous` | Two offsets that fit give different animals |
 | `empty_yard` | Every offset that fits gives nobody |
+
+**A picture's identification is kept apart from its review.** The review alone decides which galleries
+get the picture, and gives it its `status`, `animals` and `chosen_by`. A review with no animals leaves
+the identification as it was. One that names animals cuts it down to those that both name, and a later
+review doesn't bring the others back. What's left is still evidence, and the picture shows it as
+`identified_as`. A picture with no identification doesn't have that field. So to end a conflict, review
+the wrong picture with its real animals, identify it again or withdraw its choice. Leaving it out won't.
 
 ## What's proved, and what's tested
 

@@ -211,6 +211,11 @@ fn Run.compare(self) {
     expect listed.text_at("photos.{i}.status") == sorted.status
     expect listed.json_at("photos.{i}.animals") == json.encode(sorted.animals)
     if sorted.doubt is some(doubt) { expect listed.text_at("photos.{i}.doubt") == doubt }
+    if photo.identified_as.is_empty() {
+      expect not listed.json_at("photos.{i}").contains("identified_as")
+    } else {
+      expect listed.json_at("photos.{i}.identified_as") == json.encode(photo.identified_as)
+    }
   }
 
   progress = day.staff.get("/days/{day.id}")

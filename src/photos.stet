@@ -24,6 +24,7 @@ data PhotoView is Json {
   status: Status,
   animals: List<Text>,
   chosen_by: Text?,
+  identified_as: List<Text>?,
   doubt: Doubt?,
   candidates: List<Text>?,
 }
@@ -35,13 +36,17 @@ spec fn is_true_view(shown: PhotoView, state: State, photo: Photo) -> Bool {
     and every animal: Text {
       shown.animals.has(animal) == facts.is_picture_of(state, photo, animal)
     }
+    and match shown.identified_as {
+      some(animals) => not animals.is_empty() and animals == facts.identified_as(photo)
+      none => facts.identified_as(photo).is_empty()
+    }
 }
 
 fn view(id: Str, photo: Photo, sorter: Sorter) -> PhotoView {
   proved require photo.day == sorter.day
   claim result.id == id and is_true_view(result, sorter.state, photo)
 
-  assignment = sorter.assign(photo)
+  (assignment, identified_as) = (sorter.assign(photo), photo.identified_as())
   PhotoView {
     id,
     camera: photo.camera,
@@ -50,6 +55,7 @@ fn view(id: Str, photo: Photo, sorter: Sorter) -> PhotoView {
     status: assignment.status,
     animals: assignment.animals.sorted(),
     chosen_by: photo.choice?.by,
+    identified_as: if identified_as.is_empty() { none } else { identified_as },
     doubt: assignment.doubt,
     candidates: assignment.doubt.map(
       _ => sorter.evidence(photo.camera).candidates(photo.taken).sorted()
