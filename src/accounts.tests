@@ -1,4 +1,4 @@
-import server/scenarios { anonymous }
+import server/scenarios { TestClient, anonymous, kill, start }
 import ./scenes { PhotoDay, add_account, animals_form, created_id, person, with_server }
 
 with scenarios
@@ -55,6 +55,38 @@ test "the owner removes an admin who has left, whose reviews stay" {
     login = anonymous().post("/login", `{"name":"admin","password":"admin password"}`)
     expect login.text_at("role") == "owner"
     expect add_account(owner, "otto", "owner").status() == 403
+  })
+}
+
+// This and the next go through `Role.all`, so they cover any role that's added later.
+test "whatever account a request can add, the first account can remove" {
+  with_server(() => {
+    first = scenes.log_in("admin")
+    for role in Role.all {
+      reply = add_account(first, "new-{role.name}", role.name)
+      if reply.status() == 403 { continue }
+      expect first.delete("/accounts/{created_id(reply)}").status() == 204
+    }
+  })
+}
+
+// The highest role is only had by starting the server with a new name.
+fn account_with(role: Role, name: Str) -> TestClient {
+  if role != Role.all.last() { return person(name, role.name) }
+  kill()
+  start(["ADMIN_NAME={name}", "ADMIN_PASSWORD={name} password"])
+  scenes.log_in(name)
+}
+
+test "only staff of a higher role remove an account, which then loses its access" {
+  (role, target_role) = (each(Role.all), each(Role.all))
+  with_server(() => {
+    (remover, target) = (account_with(role, "remy"), account_with(target_role, "tara"))
+    expect remover.delete(account_path("remy")).status() == 403
+
+    may_remove = Int(role) >= Int(Role.staff) and Int(role) > Int(target_role)
+    expect remover.delete(account_path("tara")).status() == if may_remove { 204 } else { 403 }
+    expect target.get("/animals").status() == if may_remove { 401 } else { 200 }
   })
 }
 

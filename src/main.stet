@@ -40,6 +40,14 @@ fn add_routes(edit router: http.Router<Text>) {
     saved_state.Store,
   ]
 
+  // No request gives a role above admin, and the library checks ranks before anyone is removed.
+  claim before members.set_role(_, _, role, _, _) { role <= Int(Role.admin) }
+  claim before members.remove_account(_, _, permission, _) {
+    any members.as_staff(_) returned by_rank { identical(permission, by_rank) }
+  }
+
+  claim members.delete_account never called
+
   accounts.add_routes(edit router)
   animals.add_routes(edit router)
   days.add_routes(edit router)
