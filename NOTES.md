@@ -23,8 +23,6 @@
 - **Should a gallery's files lose their location?** They're sent as they were uploaded, with any
   location that the camera put in them. That could be a foster home's. Stripping it would change the
   files, and their hashes.
-- **Who can remove an admin?** Nobody, and nobody else can change their password, so one who leaves
-  keeps their access. The alternative is a higher role for the account that `ADMIN_NAME` makes.
 - **Should there be a limit on one animal's visits, or on a clock's ranges?** There's none but the
   day's. A volunteer who fills the quotas with overlapping visits can make that day's lists and
   reports run out of memory, and publishing it fail, until visits are removed. Galleries and other days
@@ -45,6 +43,8 @@
    sorting but the check before publishing.
 8. Reviewing a picture with no animals, or with all those it was identified as, never changes its
    camera's clock report or another picture's assignment.
+9. An account is removed only by someone of a higher role, and loses its access at once. No request
+   can give the role `owner`, or remove an owner.
 
 ## Other rules
 - A visit includes the moment of entering, and not that of leaving. Times are kept to the millisecond.
@@ -65,8 +65,8 @@
 - What staff change in a published day shows in the galleries at once, without publishing again.
 - A picture that staff removed comes back if its card is uploaded again. To keep one out, review it
   with no animals.
-- Staff can give a role up to their own, and remove only accounts below it. A removed person's
-  choices stay. Someone who forgets their password needs a new account.
+- Staff can give a role up to their own, apart from `owner`. A removed person's choices stay, and so
+  do any accounts that they added. Someone who forgets their password needs a new account.
 - Animals, days and cameras can't be removed.
 - A day has at most 2,000 visits, 50 cameras, 10,000 pictures and 200 GiB of files. A file has at most
   64 MiB, a camera 200 identified pictures, and a choice 20 animals. The shelter has at most 100,000

@@ -9,10 +9,18 @@ adoption site downloads each animal's gallery.
 ## Running it
 
     stet build
-    ADMIN_NAME=admin ADMIN_PASSWORD='a long password' tmp/main
+    ADMIN_NAME=shelter ADMIN_PASSWORD='a long password' tmp/main
 
 It listens on 127.0.0.1:8080, and saves in data/. `HOST`, `PORT` and `DATA` change those, and `HOSTS`
 lists the names that it answers to. Put a proxy with TLS in front of it.
+
+`ADMIN_NAME` makes an account with the role `owner`, the only one that can remove an admin. No request
+can give that role or remove an owner, so **the owner's login belongs to the shelter, and not to one
+person.** Give each person an account of their own. When someone who knew the owner's password leaves,
+change it by `PUT /me/password`, which ends its other sessions too.
+
+Saved accounts keep their roles, so a shelter that's already running gets an owner by starting with a
+new `ADMIN_NAME`, which no account has or was made from. Starting with an old name changes nothing.
 
 ## A photo day
 
@@ -21,7 +29,7 @@ IMG_0001.JPG and IMG_0003.JPG show Rex. IMG_0002.JPG is then assigned to him aut
 
 ```sh
 url=http://127.0.0.1:8080
-token=$(curl -s $url/login --json '{"name":"admin","password":"a long password"}' | jq -r .token)
+token=$(curl -s $url/login --json '{"name":"shelter","password":"a long password"}' | jq -r .token)
 api() { route=$1; shift; curl -s -H "Authorization: Bearer $token" "$url$route" "$@"; }
 
 rex=$(api /animals --json '{"name":"Rex"}' | jq -r .id)
@@ -63,7 +71,8 @@ ones are the last picture of one animal and the first of the next.
 
 ## Routes
 
-The roles are `site`, `volunteer`, `staff` and `admin`, and each may do what those before it may.
+The roles are `site`, `volunteer`, `staff`, `admin` and `owner`, and each may do what those before it
+may.
 
 | Route | Least role | Input, or what it returns |
 |-|-|-|
@@ -71,7 +80,7 @@ The roles are `site`, `volunteer`, `staff` and `admin`, and each may do what tho
 | `GET /healthz` | anyone | |
 | `POST /logout` | site | |
 | `PUT /me/password` | site | `{old_password, new_password}` |
-| `GET /accounts`, `POST /accounts`, `DELETE /accounts/:id` | staff | `{name, password, role}` |
+| `GET /accounts`, `POST /accounts`, `DELETE /accounts/:id` | staff | `{name, password, role}`. Gives a role up to the caller's, but never `owner`. Removes only a lower role |
 | `GET /animals` | site | Paged |
 | `POST /animals`, `PUT /animals/:id` | staff | `{name}` |
 | `POST /days` | staff | `{name}` |

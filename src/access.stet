@@ -6,8 +6,8 @@ import server/verbs
 import ./state { Choice, State }
 
 // A role's position is what's saved in an account, so don't reorder these. `site` is the adoption
-// site, and `volunteer` is a handler or a photographer.
-pub type Role = site | volunteer | staff | admin
+// site, and `volunteer` is a handler or a photographer. Only `ADMIN_NAME` makes an `owner`.
+pub type Role = site | volunteer | staff | admin | owner
 pub Role is Json
 
 // A caller who is a volunteer or on the staff.
@@ -26,7 +26,9 @@ pub fn check_may_change_day(state: State, tx: Tx, day: Str) {
 pub fn is_staff(tx: Tx) -> Bool {
   // The store's rules ask this too, so they wouldn't notice if it let a volunteer in.
   claim if tx.role == Int(Role.site) or tx.role == Int(Role.volunteer) { not result }
-  claim if tx.role == Int(Role.staff) or tx.role == Int(Role.admin) { result }
+  claim if tx.role == Int(Role.staff) or tx.role == Int(Role.admin) or tx.role == Int(Role.owner) {
+    result
+  }
 
   tx.role >= Int(Role.staff)
 }

@@ -1,4 +1,5 @@
 // Accounts, and logging in and out. Nobody signs up by themselves.
+import error
 import json { Json }
 import server/account { Password }
 import server/http { Anyone, Created, NoLimit, Reply, Request, Response, SignedIn, Staff }
@@ -58,10 +59,14 @@ fn list(_: Staff<Text>) -> AccountList {
 
 data NewAccount is Json { name: Text, password: Text, role: Role }
 
-// Staff can give a role up to their own.
+// Staff can give a role up to their own, but nobody can add an owner, who could never be removed.
 fn add(caller: Staff<Text>, request: Request, form: NewAccount) -> Response {
   password = members.hash_password(form.password, database)
   database.write(request, caller, (_, tx) => {
+    if form.role is :owner {
+      fail error.forbidden("nobody can give that role", code: "outranked")
+    }
+
     id = members.add_account(edit tx, form.name, password, database).id
     members.set_role(edit tx, id, Int(form.role), members.as_staff(caller), database)
     Created(AccountView { id, name: form.name, role: form.role }).respond()

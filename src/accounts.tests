@@ -1,3 +1,4 @@
+import tasks
 import server/scenarios { TestClient, anonymous, kill, start }
 import ./scenes { PhotoDay, add_account, animals_form, created_id, person, with_server }
 
@@ -54,7 +55,8 @@ test "the owner removes an admin who has left, whose reviews stay" {
 
     login = anonymous().post("/login", `{"name":"admin","password":"admin password"}`)
     expect login.text_at("role") == "owner"
-    expect add_account(owner, "otto", "owner").status() == 403
+    for by in [owner, ada] { expect add_account(by, "otto", "owner").status() == 403 }
+    expect owner.get("/accounts").int_at("accounts.size") == 3
   })
 }
 
@@ -90,10 +92,29 @@ test "only staff of a higher role remove an account, which then loses its access
   })
 }
 
+test "an admin who adds an account while being removed either gets it listed, or adds none" {
+  with_server(() => {
+    (owner, abe) = (scenes.log_in("admin"), person("abe", "admin"))
+    path = account_path("abe")
+    (added, (removed, listed)) = simulate(only: [], () => {
+      tasks.all(
+        () => add_account(abe, "spare", "admin").status(),
+        () => (owner.delete(path).status(), owner.get("/accounts").contains("spare")),
+      )
+    })
+
+    expect removed == 204 and added == if listed { 201 } else { 401 }
+    expect owner.get("/accounts").contains("spare") == listed
+  })
+}
+
 test "a new password replaces the one that staff chose" {
   with_server(() => {
     change = `{"old_password":"vera password","new_password":"only I know this"}`
-    expect person("vera", "volunteer").put("/me/password", change).status() == 200
+    vera = person("vera", "volunteer")
+    elsewhere = scenes.log_in("vera")
+    expect vera.put("/me/password", change).status() == 200
+    expect elsewhere.get("/animals").status() == 401
     expect anonymous().post("/login", `{"name":"vera","password":"vera password"}`).status() == 401
     login = anonymous().post("/login", `{"name":"vera","password":"only I know this"}`)
     expect login.text_at("role") == "volunteer"

@@ -3,6 +3,7 @@ import json
 import server/scenarios { Reply, TestClient, anonymous, as_user }
 import ./main
 
+// The first account is named admin, and its role is owner.
 pub fn with_server(scene: fn()) {
   scenarios.run(main.main, settings: ["ADMIN_NAME=admin", "ADMIN_PASSWORD=admin password"], scene)
 }
@@ -24,7 +25,7 @@ pub fn add_account(by: TestClient, name: Str, role: Str) -> Reply {
   by.post("/accounts", form.finish())
 }
 
-// Has the admin add someone, who then logs in.
+// Has the owner add someone, who then logs in.
 pub fn person(name: Str, role: Str) -> TestClient {
   expect add_account(log_in("admin"), name, role).status() == 201
   log_in(name)

@@ -1,4 +1,4 @@
-"""Helpers for the scripts that start the built server and call it as the admin."""
+"""Helpers for the scripts that start the built server and call it as its owner."""
 import http.client
 import json
 import os
@@ -10,7 +10,7 @@ from datetime import datetime, timedelta
 
 OPENING = datetime(2027, 3, 1, 8)
 JPEG = b"\xff\xd8\xff\xe0"
-ADMIN = {"name": "admin", "password": "a long password"}
+ADMIN = {"name": "shelter", "password": "a long password"}
 
 connections = threading.local()
 token = ""
