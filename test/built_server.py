@@ -10,14 +10,14 @@ from datetime import datetime, timedelta
 
 OPENING = datetime(2027, 3, 1, 8)
 JPEG = b"\xff\xd8\xff\xe0"
-ADMIN = {"name": "shelter", "password": "a long password"}
+OWNER = {"name": "shelter", "password": "a long password"}
 
 connections = threading.local()
 token = ""
 
 
-def start():
-    settings = {**os.environ, "ADMIN_NAME": ADMIN["name"], "ADMIN_PASSWORD": ADMIN["password"]}
+def start(login=OWNER):
+    settings = {**os.environ, "ADMIN_NAME": login["name"], "ADMIN_PASSWORD": login["password"]}
     with open("server.log", "a") as log:
         started = subprocess.Popen([os.environ["PROGRAM"]], env=settings, stdout=subprocess.PIPE, stderr=log)
     assert started.stdout.readline(), "the server didn't start"
@@ -25,9 +25,11 @@ def start():
     return started
 
 
-def log_in():
+def log_in(login=OWNER):
     global token
-    token = call("POST", "/login", ADMIN)["token"]
+    account = call("POST", "/login", login)
+    token = account["token"]
+    return account
 
 
 def call(method, path, body=None, status=200):
