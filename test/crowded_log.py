@@ -75,6 +75,10 @@ def main():
         ranges = [{"min_ms": a + 1, "max_ms": b - 1} for a, b in zip([first - 1, *ruled_out], [*ruled_out, last + 1])]
         assert within(4, "GET", f"/cameras/{camera}")["offsets"] == ranges
 
+        # A review does no sorting, and one that leaves the picture out keeps all of its evidence.
+        within(5, "PUT", f"/photos/{photos[0]}/review", {"animals": []}, 204)
+        assert call("GET", f"/cameras/{camera}")["offsets"] == ranges
+
         # However long the clock's report takes, a person's choice is saved.
         report = call("PUT", f"/photos/{photos[0]}/identification", {"animals": animals[:-1]})
         assert report["clock"] == "narrowed"

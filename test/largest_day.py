@@ -75,6 +75,12 @@ def main():
         for report, error in zip(reports, errors, strict=True):
             assert any(span["min_ms"] <= -1000 * error <= span["max_ms"] for span in report["offsets"])
 
+        # Confirming the identified pictures changes no clock, and frees none of the first camera's quota.
+        each(lambda photo: choose("review", photo), by_hand)
+        assert call("GET", f"/days/{day}/cameras")["cameras"] == reports
+        assert {photo["id"] for photo in all_photos(day) if "identified_as" in photo} == set(by_hand)
+        call("PUT", f"/photos/{photos[-IDENTIFIED]}/identification", {"animals": [animals[0]]}, 409)
+
         assert len(timed("the log", "GET", f"/days/{day}/visits")["visits"]) == VISITS
         assert timed("the tally", "GET", f"/days/{day}")["photos"]["doubtful"] == len(doubtful)
         call("PUT", f"/days/{day}/publication", status=409)
