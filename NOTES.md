@@ -1,32 +1,9 @@
 # Notes
 
 ## Open questions
-- **What if a contradiction has no conflicting pair?** The spec promises one, but it needn't exist.
-  An identification can be impossible alone, as when the animal isn't in the log. And once an animal
-  visits the yard twice, three identifications can contradict each other though any two agree. The
-  service reports an impossible one alone, else a pair whenever there is one, else a group in which
-  every picture is needed for the contradiction.
-- **Does an identification name every animal in the yard?** Taken as no: it says that the named
-  animals were there, and another may have been out of frame. That assigns fewer pictures, and none
-  on a guess. An automatic assignment names every animal in the yard.
-- **Does review hold back a whole gallery, or only its doubtful pictures?** Both. Staff publish a
-  day, which is refused while any of its pictures is doubtful. A picture that becomes doubtful
-  afterward leaves the galleries until it's reviewed.
-- **Where does a camera's timestamp come from?** The uploader sends it beside the file. The service
-  doesn't read EXIF data.
-- **Can a clock drift?** Taken as no: a camera has one offset for the whole day. If its clock is set
-  during the day, add it as a second camera. If nobody does, its later pictures can go to the wrong
-  animal with no warning.
-- **How exact is the log?** Taken as exact, and so are the timestamps. If a handler logs a changeover
-  40 s early, pictures near other changeovers can go to the wrong animal. A margin around each entry
-  and exit would send those for review, at the cost of a longer queue.
-- **Should a gallery's files lose their location?** They're sent as they were uploaded, with any
-  location that the camera put in them. That could be a foster home's. Stripping it would change the
-  files, and their hashes.
-- **Should there be a limit on one animal's visits, or on a clock's ranges?** There's none but the
-  day's. A volunteer who fills the quotas with overlapping visits can make that day's lists and
-  reports run out of memory, and publishing it fail, until visits are removed. Galleries and other days
-  keep working, but each such request can take 256 MiB. A limit could refuse a real log.
+- **What if the owner's login falls into the wrong hands?** Changing its password shuts them out, unless
+  they change it first. A new `ADMIN_NAME` then adds a second owner, but nothing removes the first. The
+  alternative is for a new owner to demote the earlier ones, which would change saved accounts' roles.
 
 ## Rules that must always hold
 1. A picture is assigned automatically only if every clock offset that fits all its camera's
@@ -47,6 +24,18 @@
    can give the role `owner`, or remove an owner.
 
 ## Other rules
+- A clock's report names a picture that's impossible by itself, else a conflicting pair whenever there
+  is one, else a group in which each picture is needed for the contradiction.
+- An identification says that its animals were in the yard, and needn't name everyone who was. An
+  automatic assignment names every animal in the yard.
+- Staff publish a whole day. A picture that becomes doubtful later leaves the galleries, until it's
+  reviewed or the evidence settles it.
+- The uploader sends a picture's timestamp. The service doesn't read EXIF data.
+- A camera has one offset for the day. One whose clock is set midway is added as a second camera.
+- The log's times are taken as exact, and so are the timestamps.
+- Files go to the site as they were uploaded, with any location in them.
+- There's no limit on one animal's visits, or on a clock's ranges, but the day's quotas. A log that's
+  crowded on purpose may make its own day's lists, reports and publishing fail until visits are removed.
 - A visit includes the moment of entering, and not that of leaving. Times are kept to the millisecond.
 - One animal's visits on a day can't overlap, so an open visit has to be closed before its next one.
 - As evidence, an open visit lasts indefinitely.

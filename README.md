@@ -125,6 +125,29 @@ review doesn't bring the others back. What's left is still evidence, and the pic
 `identified_as`. A picture with no identification doesn't have that field. So to end a conflict, review
 the wrong picture with its real animals, identify it again or withdraw its choice. Leaving it out won't.
 
+## Limits
+
+- **A contradiction needn't have a pair.** `conflict` may be one picture that's impossible by itself, as
+  when its animal isn't in the log, or a group of three or more in which each is needed.
+- **An identification needn't name everyone in the yard,** so it never shows that an animal was absent.
+  An automatic picture goes to every animal in the yard, even one that's out of frame.
+- **A review adds no evidence.** Reviewing a picture as Cy where the clock says Rex gives no warning, and
+  leaves its neighbors as Rex's. If you doubt the clock, identify the picture instead.
+- **A day is published whole,** once none of its pictures is doubtful. One that becomes doubtful later
+  leaves the galleries, and shows in the day's queue for review.
+- **The uploader sends the timestamp.** The service doesn't read it from the file, or check it.
+- **A camera has one offset for the day.** If its clock is set midway, add it as a second camera.
+  Otherwise its pictures can go to the wrong animal with no warning.
+- **The log's times are taken as exact.** A changeover that's logged 40 s early can send pictures near
+  other changeovers to the wrong animal.
+- **Files go to the site as uploaded,** with any location in them, which could be a foster home's. Strip
+  that before you upload.
+- **A log can be crowded on purpose.** Many overlapping visits can make that day's lists, reports and
+  publishing fail until visits are removed, and each such request can take 256 MiB. NOTES.md has the
+  quotas, and there's no other limit on visits or on a clock's ranges.
+- **A review that was saved before there was an `identified_as` kept no identification.** To make such a
+  picture evidence, identify it again.
+
 ## What's proved, and what's tested
 
 The numbers are those of the rules in NOTES.md. The claims about stored data are written in the terms
