@@ -155,9 +155,11 @@ of src/facts.stet, which reads the rows themselves. Their proofs trust the libra
 
 Proved, for any stored data:
 - (1, 3) A picture is assigned automatically only if some offset fits all of its own camera's stored
-  identifications, and every one that fits gives exactly those animals in its own day's whole log.
-  Reviews aren't evidence. So if the log and the identifications are true, and the clock's error is
-  constant, an automatic picture goes to just the animals that were in the yard.
+  identifications, reviewed or not, and every one that fits gives exactly those animals in its own
+  day's whole log. So if the log and the identifications are true, and the clock's error is constant,
+  an automatic picture goes to just the animals that were in the yard.
+- (8) Saving a review with no animals, or with all those the picture was identified as, changes
+  neither which offsets fit any clock, nor any other picture's animals or whether it's doubtful.
 - A picture is doubtful only if nobody has chosen for it and one of the five reasons above holds.
 - (3) A person's choice decides a picture's animals, whatever the log says.
 - (2) A clock's report says `contradictory` exactly when no offset fits. It then names stored
@@ -173,10 +175,14 @@ Proved, for any stored data:
   camera and timestamp. A file that the day already has adds nothing, and is refused only if the
   camera or the timestamp differs.
 
-Proved of every route, including any that's added later. All but the first two are checked again at
+Proved of every route, including any that's added later. All but the first four are checked again at
 each change:
 - (7) No change gathers the evidence to sort a day, apart from the check before publishing.
 - (4) Nobody can publish a day while any of its pictures is doubtful.
+- (8) A review never adds evidence. With no animals it leaves the identification as it was, and
+  otherwise it leaves just the animals that both name.
+- (9) No request gives the role `owner`. An account is removed only with a staff caller's permission,
+  which the library checks against their roles.
 - (3) Correcting the log never changes a person's choice.
 - (5) Only staff can overrule someone else's choice, publish a day, or change one that's published.
 - (6) A picture's file, day, camera and timestamp never change. Only staff can remove one, and not in a
@@ -186,17 +192,19 @@ each change:
 The proofs end at the values that a handler gives the library, and don't cover a request that panics.
 Only tested:
 - Signing in, each route's role, reading and writing timestamps, a gallery's links, and the JSON.
+- (9) That only a higher role removes an account, and that it loses its access at once.
+- (8) That a conflict names the same pictures after a review that confirms one or leaves it out.
 - That a route saves the visit or the choice that it was sent, and that visits don't overlap.
-- Which pictures `GET /photos/:id` and a day's list pick out, the `doubt` and `candidates` that they
-  show, a day's counts, the order of lists, and the report in the reply to an identification.
+- Which pictures `GET /photos/:id` and a day's list pick out, the `chosen_by`, `doubt` and `candidates`
+  that they show, a day's counts, the order of lists, and the report in the reply to an identification.
 - That an acknowledged upload survives crashes and disk faults.
 - That the site's replies don't show that an unpublished or a doubtful picture exists.
 - How long sorting takes.
 
 src/model.tests compares the running server with a plain model of a day, through random work.
 test/largest_day.py takes a day of 10,000 pictures through the built server, where sorting them all
-takes under 0.2 s. test/crowded_log.py tries a log that's made to be slow to sort, and
-test/readme_day.py runs the commands above.
+takes under 0.2 s. test/crowded_log.py tries a log that's made to be slow to sort, test/old_data.py
+opens data that an earlier build saved, and test/readme_day.py runs the commands above.
 
 Checked at run time: the quotas in NOTES.md, that no route gives a day the same file twice, and that
 each picture in a day's list is from that day.
