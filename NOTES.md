@@ -1,16 +1,15 @@
 # Notes
 
 ## Open questions
-- **What if the owner's login falls into the wrong hands?** Changing its password shuts them out, unless
-  they change it first. A new `ADMIN_NAME` then adds a second owner, but nothing removes the first. The
-  alternative is for a new owner to demote the earlier ones, which would change saved accounts' roles.
+None.
 
 ## Rules that must always hold
 1. A picture is assigned automatically only if every clock offset that fits all its camera's
-   identifications, reviewed or not, gives the same animals. If no offset fits, nothing from that
-   camera is assigned automatically.
+   identifications, reviewed or not, gives the same animals, and none puts it near a logged time of
+   its day. If no offset fits, nothing from that camera is assigned automatically.
 2. When identifications contradict each other, we're shown which, and those really do conflict.
 3. Correcting the log changes the automatic assignments at once, and never changes a person's choice.
+   Changing a margin is such a correction, so it never changes an identification or a review.
 4. The adoption site never gets a doubtful picture, another animal's picture, or a picture from a
    day that staff haven't published. A day can't be published while any of its pictures is doubtful.
 5. Only staff can overrule someone else's choice, or change a published day.
@@ -21,7 +20,11 @@
 8. Reviewing a picture with no animals, or with all those it was identified as, never changes its
    camera's clock report or another picture's assignment.
 9. An account is removed only by someone of a higher role, and loses its access at once. No request
-   can give the role `owner`, or remove an owner.
+   can give the role `owner`. No owner is ever removed or demoted, even if the login is stolen.
+10. If every logged time is within its margin of the truth, and a camera's identifications are true and
+    its error is constant, it's never called contradictory, and its automatic pictures go to exactly
+    the animals that were really in the yard.
+11. Where every margin is 0, pictures are sorted by the times as written alone.
 
 ## Other rules
 - A clock's report names a picture that's impossible by itself, else a conflicting pair whenever there
@@ -32,12 +35,25 @@
   reviewed or the evidence settles it.
 - The uploader sends a picture's timestamp. The service doesn't read EXIF data.
 - A camera has one offset for the day. One whose clock is set midway is added as a second camera.
-- The log's times are taken as exact, and so are the timestamps.
+- Each of a visit's times may be off by its margin, either way. That's the visit's own if it has one,
+  larger or smaller, and otherwise its day's. A margin is 0 to 600,000 whole milliseconds. A day's
+  starts at 0, and only staff set it. Timestamps are taken as exact.
+- A visit that's added or corrected without a margin follows the day's. As with `left_at`, a null is
+  the same as leaving it out. A day's margin can't be null.
+- A moment is near a logged time from the margin before it, included, to the margin after it, not
+  included. An animal may have been in the yard during its visit as written, and near either of its
+  times. That decides which offsets fit, and a doubtful picture's candidates.
+- A picture is judged first by the times as written. One that would be automatic or `empty_yard` is
+  `near_changeover` instead if an offset that fits puts it near any logged time of its day.
+- Identifications narrow the clock alone, and never a logged time.
+- A contradictory clock's report gives the least margin for the day at which some offset would fit,
+  with the visits' own left as they are, unless none up to 600,000 would do.
 - Files go to the site as they were uploaded, with any location in them.
 - There's no limit on one animal's visits, or on a clock's ranges, but the day's quotas. A log that's
   crowded on purpose may make its own day's lists, reports and publishing fail until visits are removed.
 - A visit includes the moment of entering, and not that of leaving. Times are kept to the millisecond.
-- One animal's visits on a day can't overlap, so an open visit has to be closed before its next one.
+- One animal's visits on a day can't overlap as written, whatever their margins, so an open visit has to
+  be closed before its next one.
 - As evidence, an open visit lasts indefinitely.
 - An identification that contradicts others is still saved, and its picture keeps those animals.
 - The report in an identification's reply is made after it's saved, so a request that repeats an
