@@ -145,6 +145,9 @@ the wrong picture with its real animals, identify it again or withdraw its choic
 - **A log can be crowded on purpose.** Many overlapping visits can make that day's lists, reports and
   publishing fail until visits are removed, and each such request can take 256 MiB. NOTES.md has the
   quotas, and there's no other limit on visits or on a clock's ranges.
+- **No owner is ever removed or demoted, even if the login is stolen.** Changing its password shuts a
+  thief out, unless they change it first. A new `ADMIN_NAME` then adds a second owner, but the thief
+  keeps the first, with all of its access.
 - **A review that was saved before there was an `identified_as` kept no identification.** To make such a
   picture evidence, identify it again.
 

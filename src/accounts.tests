@@ -92,6 +92,14 @@ test "only staff of a higher role remove an account, which then loses its access
   })
 }
 
+test "a new owner neither removes nor demotes the first" {
+  with_server(() => {
+    expect account_with(:owner, "otto").delete(account_path("admin")).status() == 403
+    login = anonymous().post("/login", `{"name":"admin","password":"admin password"}`)
+    expect login.text_at("role") == "owner"
+  })
+}
+
 test "an admin who adds an account while being removed either gets it listed, or adds none" {
   with_server(() => {
     (owner, abe) = (scenes.log_in("admin"), person("abe", "admin"))

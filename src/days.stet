@@ -9,21 +9,23 @@ import ./facts
 import ./paging { Paging }
 import ./sorting { Sorter }
 import ./state { database, Day, Name, State }
+import ./yard { Margin }
 
 pub fn add_routes(edit router: http.Router<Text>) {
   router.write("POST /days", add)
   router.read("GET /days", list)
   router.read("GET /days/:id", show)
+  router.write("PUT /days/:id/margin", set_margin)
   router.write("PUT /days/:id/publication", publish)
   router.write("DELETE /days/:id/publication", unpublish)
 }
 
 data NewDay is Json { name: Name }
-data DayView is Json { id: Text, name: Text, is_published: Bool }
+data DayView is Json { id: Text, name: Text, is_published: Bool, margin_ms: Margin }
 data DayList is Json { days: List<DayView>, next: Text? }
 
 fn view(id: Str, day: Day) -> DayView {
-  DayView { id, name: day.name, is_published: day.is_published }
+  DayView { id, name: day.name, is_published: day.is_published, margin_ms: day.margin }
 }
 
 fn add(caller: Staff<Text>, request: Request, form: NewDay) -> Response {
@@ -43,7 +45,7 @@ fn list(_: Volunteer, request: Request, paging: Paging) -> DayList {
 }
 
 data Tally { identified: Int, reviewed: Int, automatic: Int, doubtful: Int }
-data Progress is Json { id: Text, name: Text, is_published: Bool, photos: Tally }
+data Progress is Json { id: Text, name: Text, is_published: Bool, margin_ms: Margin, photos: Tally }
 
 fn tally(state: State, id: Str) -> Tally {
   claim (result.doubtful > 0) == facts.needs_review(state, id)
@@ -61,8 +63,19 @@ fn tally(state: State, id: Str) -> Tally {
 
 fn show(_: Volunteer, request: Request, id: Str) -> Progress {
   database.read(request, state => {
-    day = error.found(state.days.get(id))
-    Progress { id, name: day.name, is_published: day.is_published, photos: tally(state, id) }
+    Day { name, is_published, margin } = error.found(state.days.get(id))
+    Progress { id, name, is_published, margin_ms: margin, photos: tally(state, id) }
+  })
+}
+
+data MarginForm is Json { margin_ms: Margin }
+
+fn set_margin(caller: Staff<Text>, request: Request, id: Str, form: MarginForm) -> Response {
+  database.write(request, caller, (state, tx) => {
+    if not access.is_staff(tx) { fail error.forbidden() }
+    day = Day { ..error.found(state.days.get(id)), margin: form.margin_ms }
+    state.days.put(id, day)
+    http.json_of(200, view(id, day))
   })
 }
 

@@ -20,6 +20,7 @@ fn set_up(name: Str) -> Customer {
 
   visit = created_id(day.log(day.rex, "10:00", none))
   expect volunteer.put("/visits/{visit}", visit_form(day.rex, "10:00", "10:10")).status() == 200
+  day.set_margin(1_000)
   camera = day.add_camera("{name}'s camera")
   (first, second) =
     (created_id(day.upload(camera, "15:00")), created_id(day.upload(camera, "15:05")))
@@ -41,6 +42,7 @@ fn set_up(name: Str) -> Customer {
       (volunteer, "/accounts/*"),
       (volunteer, "POST PUT /animals/*"),
       (volunteer, "POST /days"),
+      (volunteer, "/days/:id/margin"),
       (volunteer, "/days/:id/publication"),
       (volunteer, "/photos/:id/review"),
       (volunteer, "DELETE /photos/:id"),

@@ -130,6 +130,14 @@ pub fn PhotoDay.sorted_as(self, photo: Str) -> Text {
   words.join(" ")
 }
 
+pub fn margin_form(margin_ms: Int) -> Text { json.object().put("margin_ms", margin_ms).finish() }
+
+pub fn PhotoDay.set_margin(self, margin_ms: Int) {
+  reply = @staff.put("/days/{@id}/margin", margin_form(margin_ms))
+  expect reply.status() == 200 and reply.text_at("id") == @id
+  expect reply.int_at("margin_ms") == margin_ms
+}
+
 pub fn PhotoDay.publish(self) -> Reply { @staff.put("/days/{@id}/publication", "") }
 
 // Reviews the one doubtful picture as showing both animals, and publishes the day.

@@ -5,12 +5,12 @@ import server/saved_state { Tx }
 import server/store
 import ./access
 import ./facts
-import ./yard { Instant, Stay }
+import ./yard { Instant, Margin, Stay }
 
 pub type Name = Text where not it.is_blank() and it.size <= 255, "must be 1 to 255 bytes of text"
 
 pub data Animal { name: Name }
-pub data Day { name: Name, is_published: Bool = false }
+pub data Day { name: Name, is_published: Bool = false, margin: Margin = 0 }
 pub data Visit { day: Text, stay: Stay }
 pub data Camera { day: Text, name: Name }
 
@@ -136,6 +136,7 @@ pub State is saved_state.Stored {
     State { animals: _, days, visits, cameras, photos } = after
 
     log_is_unchanged = visits.all_changes(before.visits, (_, was, now) => was == now)
+      and days.all_changes(before.days, (_, was, now) => was?.margin == now?.margin)
     choices_are_unchanged =
       photos.all_changes(before.photos, (_, was, now) => was?.choice == now?.choice)
     kept_choices = tx.keeps_rule(

@@ -67,6 +67,15 @@ test "correcting the log never changes a choice" {
   })
 }
 
+test "changing a day's margin is a correction of the log" {
+  widened = Day { name: "Spring", margin: 1 }
+  expect is_allowed("sam", :staff, state => state.days.put("day", widened))
+  expect "correcting the log never changes a choice" == broken_rule("sam", :staff, state => {
+    state.days.put("day", widened)
+    add_photo(edit state, 0, none)
+  })
+}
+
 test "only staff can overrule someone else's choice, and nobody chooses in another's name" {
   rule = "only staff can overrule someone else's choice"
   expect is_allowed("ann", :volunteer, state => add_photo(edit state, 0, none))

@@ -5,6 +5,11 @@ import ./spans { Span, Spans }
 // A reading of the handlers' clock or of a camera's, in milliseconds since 1970.
 pub type Instant = Int where time.min_millis <= it <= time.max_millis
 
+pub const max_margin = 600_000
+
+// How far a logged time may be from the truth, either way, in milliseconds.
+pub type Margin = Int where 0 <= it <= max_margin
+
 // Far later than any Instant.
 const end_of_time = 1 << 60
 
