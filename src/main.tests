@@ -18,7 +18,7 @@ fn set_up(name: Str) -> Customer {
     bo: created_id(staff.post("/animals", named("{name}'s Bo"))),
   }
 
-  visit = created_id(day.log(day.rex, "10:00", none))
+  visit = created_id(day.log(day.rex, "10:00", none, margin_ms: 2_000))
   expect volunteer.put("/visits/{visit}", visit_form(day.rex, "10:00", "10:10")).status() == 200
   day.set_margin(1_000)
   camera = day.add_camera("{name}'s camera")

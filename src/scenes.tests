@@ -46,14 +46,15 @@ pub fn PhotoDay.new() -> PhotoDay {
 }
 
 // The times are as in "10:30".
-pub fn visit_form(animal: Str, entered: Str, left: Str?) -> Text {
+pub fn visit_form(animal: Str, entered: Str, left: Str?, margin_ms: Int? = none) -> Text {
   var form = json.object().put("animal", animal).put("entered_at", "2027-03-01T{entered}:00Z")
   if left is some(end) { form = form.put("left_at", "2027-03-01T{end}:00Z") }
+  if margin_ms is some(margin) { form = form.put("margin_ms", margin) }
   form.finish()
 }
 
-pub fn PhotoDay.log(self, animal: Str, entered: Str, left: Str?) -> Reply {
-  @volunteer.post("/days/{@id}/visits", visit_form(animal, entered, left))
+pub fn PhotoDay.log(self, animal: Str, entered: Str, left: Str?, margin_ms: Int? = none) -> Reply {
+  @volunteer.post("/days/{@id}/visits", visit_form(animal, entered, left, margin_ms))
 }
 
 pub fn PhotoDay.add_camera(self, name: Str) -> Text {
@@ -114,8 +115,15 @@ pub fn Morning.new() -> Morning {
   morning
 }
 
-pub fn PhotoDay.correct(self, visit: Str, animal: Str, entered: Str, left: Str?) -> Reply {
-  @staff.put("/visits/{visit}", visit_form(animal, entered, left))
+pub fn PhotoDay.correct(
+  self,
+  visit: Str,
+  animal: Str,
+  entered: Str,
+  left: Str?,
+  margin_ms: Int? = none,
+) -> Reply {
+  @staff.put("/visits/{visit}", visit_form(animal, entered, left, margin_ms))
 }
 
 // How a picture is sorted, as in "automatic Rex Bo" or "doubtful ambiguous".

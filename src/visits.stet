@@ -5,7 +5,7 @@ import server/http { Created, Reply, Request, Response }
 import server/verbs { Verbs }
 import ./access { Volunteer }
 import ./state { database, State, Visit }
-import ./yard { Instant, Stay }
+import ./yard { Instant, Margin, Stay }
 
 pub fn add_routes(edit router: http.Router<Text>) {
   router.write("POST /days/:id/visits", add)
@@ -14,8 +14,16 @@ pub fn add_routes(edit router: http.Router<Text>) {
   router.write("DELETE /visits/:id", remove)
 }
 
-data VisitForm is Json { animal: Text, entered_at: Moment, left_at: Moment? }
-data VisitView is Json { id: Text, animal: Text, entered_at: Moment, left_at: Moment? }
+data VisitForm is Json { animal: Text, entered_at: Moment, left_at: Moment?, margin_ms: Margin? }
+
+data VisitView is Json {
+  id: Text,
+  animal: Text,
+  entered_at: Moment,
+  left_at: Moment?,
+  margin_ms: Margin?,
+}
+
 data VisitList is Json { visits: List<VisitView> }
 
 fn view(id: Str, stay: Stay) -> VisitView {
@@ -24,6 +32,7 @@ fn view(id: Str, stay: Stay) -> VisitView {
     animal: stay.animal,
     entered_at: Moment.from_ms(stay.entered),
     left_at: stay.left.map(ms => Moment.from_ms(ms)),
+    margin_ms: stay.margin,
   }
 }
 
@@ -38,7 +47,7 @@ fn VisitForm.stay(self) -> Stay {
     fail error.bad_request("left_at must be after entered_at", code: "backward_visit")
   }
 
-  Stay { animal: @animal, entered, left }
+  Stay { animal: @animal, entered, left, margin: @margin_ms }
 }
 
 fn check_fits_log(state: State, id: Str, visit: Visit) {

@@ -38,6 +38,46 @@ test "a visit that can't have happened is refused" {
   })
 }
 
+test "a visit shows its own margin, until it's corrected without one" {
+  with_server(() => {
+    (day, margin_ms) = (PhotoDay(), each(0, 600_000))
+    day.set_margin(30_000)
+    added = day.log(day.rex, "10:00", "10:10", margin_ms)
+    expect added.int_at("margin_ms") == margin_ms
+    expect day.volunteer.get("/days/{day.id}/visits").int_at("visits.0.margin_ms") == margin_ms
+
+    corrected = day.correct(created_id(added), day.rex, "10:00", "10:10")
+    expect corrected.status() == 200 and not corrected.contains("margin_ms")
+    expect not day.volunteer.get("/days/{day.id}/visits").contains("margin_ms")
+  })
+}
+
+test "a visit with a bad margin is refused, and changes nothing" {
+  with_server(() => {
+    day = PhotoDay()
+    visit = created_id(day.log(day.rex, "10:00", "10:10", 5))
+    log = day.volunteer.get("/days/{day.id}/visits").body
+    for margin in ["-1", "600001", "1.5", `"7"`] {
+      form = visit_form(day.bo, "11:00", "11:10", 7).replace(":7}", ":{margin}}")
+      expect day.volunteer.post("/days/{day.id}/visits", form).status() == 400
+      expect day.volunteer.put("/visits/{visit}", form).status() == 400
+    }
+
+    expect day.volunteer.get("/days/{day.id}/visits").body == log
+  })
+}
+
+test "whether visits overlap goes by their times as written" {
+  with_server(() => {
+    day = PhotoDay()
+    day.set_margin(600_000)
+    expect day.log(day.rex, "10:00", "10:10").status() == 201
+    expect day.log(day.rex, "10:10", "10:12").status() == 201
+    expect day.log(day.rex, "10:12", "10:14", 600_000).status() == 201
+    expect day.log(day.rex, "10:13", "10:20", 600_000).text_at("error") == "overlapping_visit"
+  })
+}
+
 test "when two handlers log the same entry at once, only one is kept" {
   with_server(() => {
     day = PhotoDay()

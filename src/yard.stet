@@ -14,8 +14,8 @@ pub type Margin = Int where 0 <= it <= max_margin
 const end_of_time = 1 << 60
 
 // An animal is in the yard from `entered` up to `left`, and not at `left` itself. A stay without
-// `left` is open: the log doesn't say when it ended.
-pub data Stay { animal: Text, entered: Instant, left: Instant? }
+// `left` is open: the log doesn't say when it ended. One without `margin` follows its day's.
+pub data Stay { animal: Text, entered: Instant, left: Instant?, margin: Margin? = none }
   where entered < (left else end_of_time)
 
 // When the animal may have been in the yard.
