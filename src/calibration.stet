@@ -2,16 +2,18 @@
 // milliseconds to add to the camera's timestamps to get the handlers' time.
 import time
 import ./spans { Span, Spans }
-import ./yard { Instant, Stay, Yard, is_in_yard }
+import ./yard { DayLog, Instant, Yard, max_margin, may_be_in_yard }
 
 // A hand-identified picture. Others may have been in the yard too, out of frame.
 pub data Sighting { photo: Text, taken: Instant, animals: List<Text> } where not animals.is_empty()
 
-pub spec fn fits(log: [Stay], sighting: Sighting, offset: Int) -> Bool {
-  every animal in sighting.animals { is_in_yard(log, animal, sighting.taken + offset) }
+pub spec fn fits(log: DayLog, sighting: Sighting, offset: Int) -> Bool {
+  every animal in sighting.animals {
+    may_be_in_yard(log.stays, log.margin, animal, sighting.taken + offset)
+  }
 }
 
-pub spec fn fits_all(log: [Stay], sightings: [Sighting], offset: Int) -> Bool {
+pub spec fn fits_all(log: DayLog, sightings: [Sighting], offset: Int) -> Bool {
   every sighting in sightings { fits(log, sighting, offset) }
 }
 
@@ -45,13 +47,16 @@ fn offsets_for(yard: Yard, sighting: Sighting) -> Spans {
 
   var left = every_offset()
   for animal in sighting.animals {
-    left = left.intersection(yard.times_of(animal).shifted(-sighting.taken))
+    left = left.intersection(yard.possible_times_of(animal).shifted(-sighting.taken))
   }
 
   left
 }
 
+// No stay that has ended allows a greater offset.
+const greatest = time.max_millis + max_margin - time.min_millis
+
 // Returns the greatest offset in the span, or none if it only ends where an open stay does.
 pub fn last_offset(span: Span) -> Int? {
-  if span.until - 1 <= time.max_millis - time.min_millis { span.until - 1 } else { none }
+  if span.until - 1 <= greatest { span.until - 1 } else { none }
 }

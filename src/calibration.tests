@@ -1,8 +1,9 @@
 import tasks
-import ./samples { seen, stay }
+import ./samples { exact, seen, stay }
+import ./yard { Stay }
 
 fn offsets(log: [Stay], sightings: [Sighting]) -> List<(Int, Int)> {
-  fitting_offsets(Yard(log), sightings).list.map(span => (span.from, span.until))
+  fitting_offsets(Yard(exact(log)), sightings).list.map(span => (span.from, span.until))
 }
 
 test "each identification narrows the offset" {
@@ -29,6 +30,13 @@ test "stays that overlap don't multiply the spans" {
   expect offsets(log, List.filled(100, seen(0, ["rex"]))) == [(0, 200)]
 }
 
+test "only an open visit leaves the offset with no end, even at the widest margin" {
+  left: Instant? = each(none, some(time.max_millis))
+  log = DayLog { stays: [stay("rex", 0, left)], margin: 600_000 }
+  span = fitting_offsets(Yard(log), [seen(time.min_millis, ["rex"])]).list[0]
+  expect last_offset(span) == left.map(end => end + 599_999 - time.min_millis)
+}
+
 type AnimalCount = Int where 1 <= it <= 20
 
 // The quotas allow 2,000 visits, and 200 identifications of 20 animals each. Here nearly every
@@ -43,7 +51,7 @@ test "a camera's offsets take under a second, however crowded the log" (
   sightings = List.filled_by(200, i => seen(i * 3, animals))
   span_count = tasks.isolated(
     limits: tasks.Limits { cpu: :total(1s) },
-    () => fitting_offsets(Yard(log), sightings).list.size,
+    () => fitting_offsets(Yard(exact(log)), sightings).list.size,
   )
 
   expect span_count >= 19_000

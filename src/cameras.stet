@@ -12,6 +12,7 @@ import ./facts
 import ./sorting { Sorter }
 import ./state { database, Camera, Name, State }
 import ./verdicts { Evidence }
+import ./yard { max_margin }
 
 pub fn add_routes(edit router: http.Router<Text>) {
   router.write("POST /days/:id/cameras", add)
@@ -84,7 +85,7 @@ spec fn is_true_report(report: CameraView, state: State, day: Str, camera: Str) 
       and report.conflict.is_empty()
       and any offset: Int { facts.offset_fits(state, day, camera, offset) }
       and every offset: Int {
-        if offset <= time.max_millis - time.min_millis {
+        if offset <= time.max_millis + max_margin - time.min_millis {
           is_within(report.offsets, offset) == facts.offset_fits(state, day, camera, offset)
         }
       }

@@ -1,27 +1,27 @@
 // Explains a contradiction, by finding a few identifications that can't all be right.
 import ./calibration { Sighting, fits, fits_all, fitting_offsets, is_offset }
 import ./spans { Spans }
-import ./yard { Stay, Yard }
+import ./yard { DayLog, Yard }
 
-pub spec fn conflict(log: [Stay], sightings: [Sighting]) -> Bool {
+pub spec fn conflict(log: DayLog, sightings: [Sighting]) -> Bool {
   every offset: Int { not fits_all(log, sightings, offset) }
 }
 
-spec fn is_impossible(log: [Stay], sighting: Sighting) -> Bool {
+spec fn is_impossible(log: DayLog, sighting: Sighting) -> Bool {
   every offset: Int { not fits(log, sighting, offset) }
 }
 
-spec fn pair_conflicts(log: [Stay], one: Sighting, other: Sighting) -> Bool {
+spec fn pair_conflicts(log: DayLog, one: Sighting, other: Sighting) -> Bool {
   every offset: Int { not (fits(log, one, offset) and fits(log, other, offset)) }
 }
 
 // No picture is blamed for nothing: without any one of them, the others agree.
-spec fn needs_each(log: [Stay], group: [Sighting]) -> Bool {
+spec fn needs_each(log: DayLog, group: [Sighting]) -> Bool {
   every i in 0..group.size { not conflict(log, group.without(i)) }
 }
 
 // Whether `found` is what a person should be shown of the contradiction among `sightings`.
-pub spec fn explains(log: [Stay], sightings: [Sighting], found: [Sighting]) -> Bool {
+pub spec fn explains(log: DayLog, sightings: [Sighting], found: [Sighting]) -> Bool {
   conflict(log, found)
     and needs_each(log, found)
     and every sighting in found { sightings.has(sighting) }
@@ -45,7 +45,7 @@ pub fn find(yard: Yard, sightings: [Sighting]) -> List<Sighting>? {
   find_one_or_two(yard, sightings) else find_group(yard, sightings)
 }
 
-spec fn are_offsets_of(allowed: [Spans], log: [Stay], sightings: [Sighting]) -> Bool {
+spec fn are_offsets_of(allowed: [Spans], log: DayLog, sightings: [Sighting]) -> Bool {
   allowed.size == sightings.size and every i in 0..allowed.size {
     every offset: Int { allowed[i].has(offset) == fits(log, sightings[i], offset) }
   }

@@ -95,6 +95,7 @@ fn publish_if_reviewed(edit state: State, tx: Tx, id: Str) -> Response {
       and not facts.needs_review(old state, id))
   claim if succeeds { facts.is_published(state, id) }
 
+  _ = error.found(state.days.get(id))
   if tally(state, id).doubtful > 0 {
     fail error.conflict("review the doubtful pictures first", code: "needs_review")
   }

@@ -2,13 +2,39 @@
 // of the indexes or code that the claims judge.
 import ./state { Photo, State }
 
-// Whether any of the day's visits has the animal in the yard then, by the handlers' clock.
+// Whether any of the day's visits has the animal in the yard then, by the times as written.
 pub spec fn was_in_yard(state: State, day: Str, animal: Str, at: Int) -> Bool {
   any id: Text {
     state.visits.row(id) is some(visit)
       and visit.day == day
       and visit.stay.animal == animal
       and visit.stay.includes(at)
+  }
+}
+
+pub spec fn margin_of(state: State, day: Str) -> Int { state.days.row(day)?.margin else 0 }
+
+// `margin` stands for the day's, and applies to the visits that have none of their own.
+pub spec fn may_have_been_in_yard(
+  state: State,
+  day: Str,
+  margin: Int,
+  animal: Str,
+  at: Int,
+) -> Bool {
+  any id: Text {
+    state.visits.row(id) is some(visit)
+      and visit.day == day
+      and visit.stay.animal == animal
+      and visit.stay.may_include(margin, at)
+  }
+}
+
+pub spec fn was_near_changeover(state: State, day: Str, at: Int) -> Bool {
+  any id: Text {
+    state.visits.row(id) is some(visit)
+      and visit.day == day
+      and visit.stay.is_near(margin_of(state, day), at)
   }
 }
 
@@ -38,9 +64,11 @@ pub spec fn has_evidence(state: State, camera: Str) -> Bool {
   }
 }
 
-// Whether the log has the picture's identified animals in the yard, if the clock has this offset.
+// Whether the picture's identified animals may have been in the yard, if the clock has this offset.
 pub spec fn agrees_with_log(state: State, day: Str, photo: Photo, offset: Int) -> Bool {
-  every animal in identified_as(photo) { was_in_yard(state, day, animal, photo.taken + offset) }
+  every animal in identified_as(photo) {
+    may_have_been_in_yard(state, day, margin_of(state, day), animal, photo.taken + offset)
+  }
 }
 
 pub spec fn offset_fits(state: State, day: Str, camera: Str, offset: Int) -> Bool {
@@ -52,7 +80,7 @@ pub spec fn offset_fits(state: State, day: Str, camera: Str, offset: Int) -> Boo
 }
 
 // Whether the evidence is enough. Some offset fits and gives an animal, all that fit give the same
-// ones, and none puts the picture in a visit that's still open.
+// ones, and none puts the picture in a visit that's still open, or near a logged time.
 pub spec fn is_settled(state: State, photo: Photo) -> Bool {
   Photo { day, camera, taken, .. } = photo
   has_evidence(state, camera)
@@ -66,7 +94,10 @@ pub spec fn is_settled(state: State, photo: Photo) -> Bool {
       }
     }
     and every offset: Int {
-      if offset_fits(state, day, camera, offset) { not was_visit_open(state, day, taken + offset) }
+      if offset_fits(state, day, camera, offset) {
+        not was_visit_open(state, day, taken + offset)
+          and not was_near_changeover(state, day, taken + offset)
+      }
     }
 }
 

@@ -4,7 +4,7 @@ import ./calibration { Sighting, fits_all }
 import ./facts
 import ./state { Photo, State }
 import ./verdicts { Doubt, Evidence }
-import ./yard { Stay, Yard, is_in_yard, is_unfinished }
+import ./yard { DayLog, Yard, is_in_yard, is_near_changeover, is_unfinished, may_be_in_yard }
 
 pub type Status = identified | reviewed | automatic | doubtful
 pub Status is Json
@@ -12,22 +12,25 @@ pub Status is Json
 // A doubtful picture has no animals.
 pub data Assignment { status: Status, animals: List<Text> = [], doubt: Doubt? = none }
 
-// Whether the log has all of the day's stored visits, and nothing else.
-spec fn is_log_of(log: [Stay], state: State, day: Str) -> Bool {
-  every stay in log {
-    any id: Text {
-      state.visits.row(id) is some(visit) and visit.day == day and visit.stay == stay
+// Whether the log has the day's stored margin and all of its visits, and nothing else.
+spec fn is_log_of(log: DayLog, state: State, day: Str) -> Bool {
+  log.margin == facts.margin_of(state, day)
+    and every stay in log.stays {
+      any id: Text {
+        state.visits.row(id) is some(visit) and visit.day == day and visit.stay == stay
+      }
     }
-  }
     and every id: Text {
-      if state.visits.row(id) is some(visit) and visit.day == day { log.has(visit.stay) }
+      if state.visits.row(id) is some(visit) and visit.day == day { log.stays.has(visit.stay) }
     }
 }
 
 fn yard_of(state: State, day: Str) -> Frozen<Yard> {
   claim is_log_of(result.log, state, day)
 
-  Frozen.of(Yard(state.visits.all_with_key(it => it.day, day).values().map(visit => visit.stay)))
+  margin = state.days.get(day)?.margin else panic("only a day that exists is sorted")
+  stays = state.visits.all_with_key(it => it.day, day).values().map(visit => visit.stay)
+  Frozen.of(Yard(DayLog { stays, margin }))
 }
 
 pub spec fn is_stored(sighting: Sighting, state: State, camera: Str) -> Bool {
@@ -63,11 +66,21 @@ pub proof fn matches_the_store(evidence: Evidence, state: State, day: Str, camer
   require is_evidence_of(evidence, state, day, camera)
 
   claim every animal: Text, at: Int {
-    is_in_yard(evidence.yard.log, animal, at) == facts.was_in_yard(state, day, animal, at)
+    is_in_yard(evidence.yard.log.stays, animal, at) == facts.was_in_yard(state, day, animal, at)
   }
 
   claim every at: Int {
-    is_unfinished(evidence.yard.log, at) == facts.was_visit_open(state, day, at)
+    is_unfinished(evidence.yard.log.stays, at) == facts.was_visit_open(state, day, at)
+  }
+
+  claim every margin: Int, animal: Text, at: Int {
+    may_be_in_yard(evidence.yard.log.stays, margin, animal, at)
+      == facts.may_have_been_in_yard(state, day, margin, animal, at)
+  }
+
+  claim every at: Int {
+    is_near_changeover(evidence.yard.log.stays, evidence.yard.log.margin, at)
+      == facts.was_near_changeover(state, day, at)
   }
 
   claim evidence.sightings.is_empty() == not facts.has_evidence(state, camera)

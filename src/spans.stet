@@ -148,3 +148,11 @@ pub fn Spans.find_outside(self, other: Spans, shift: Int = 0) -> Int? {
     next = (try @span_from(cover.until - shift)).from
   }
 }
+
+// Whether `find_common` would find a number. Its time depends on the smaller of the two sets.
+pub fn Spans.meets(self, other: Spans, shift: Int) -> Bool {
+  claim result == any at: Int { @has(at) and other.has(shift + at) }
+
+  if other.list.size <= @list.size { return @find_common(other, shift) is not none }
+  other.find_common(self, -shift) is not none
+}

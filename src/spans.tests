@@ -30,3 +30,9 @@ test "a search can shift the set without copying it" {
   expect set([(0, 5)]).find_outside(set([(90, 104)]), shift: 100) == 4
   expect set([(0, 5)]).find_outside(set([(90, 105)]), shift: 100) is none
 }
+
+test "whether two sets meet doesn't depend on which is larger" {
+  (few, many, shift) = (set([(0, 5)]), set([(2, 3), (10, 12), (20, 21)]), each(-5..25))
+  expect few.meets(many, shift) == (few.find_common(many, shift) is not none)
+  expect many.meets(few, -shift) == few.meets(many, shift)
+}

@@ -2,15 +2,18 @@
 import json { Json }
 import ./calibration { Sighting, fits_all }
 import ./spans { Spans }
-import ./yard { Instant, Stay, Yard, is_in_yard, is_listed, is_unfinished }
+import ./yard {
+  Instant, Yard, is_in_yard, is_listed, is_near_changeover, is_unfinished, may_be_in_yard,
+}
 
 // Why a picture is left for review.
 pub type Doubt =
-  | no_evidence    // None of its camera's pictures has been identified.
-  | contradiction  // No offset fits its camera's identifications.
-  | open_visit     // It may be from after an animal entered whose leaving isn't logged.
-  | ambiguous      // Two offsets that fit give different animals.
-  | empty_yard     // Every offset that fits gives nobody, so the log may have a gap.
+  | no_evidence      // None of its camera's pictures has been identified.
+  | contradiction    // No offset fits its camera's identifications.
+  | open_visit       // It may be from after an animal entered whose leaving isn't logged.
+  | ambiguous        // Two offsets that fit give different animals.
+  | empty_yard       // Every offset that fits gives nobody, so the log may have a gap.
+  | near_changeover  // They all give the same, but one puts it within a logged time's margin.
 
 pub Doubt is Json
 
@@ -37,6 +40,12 @@ pub fn Evidence.new(take yard: Frozen<Yard>, take sightings: List<Sighting>) -> 
 
 spec fn Evidence.allows(self, offset: Int) -> Bool { fits_all(@yard.log, @sightings, offset) }
 
+spec fn Evidence.may_be_near(self, taken: Int) -> Bool {
+  any offset: Int {
+    @allows(offset) and is_near_changeover(@yard.log.stays, @yard.log.margin, taken + offset)
+  }
+}
+
 pub fn Evidence.verdict(self, taken: Instant) -> Verdict {
   // Some offset fits, and each that does gives exactly these animals.
   claim if result is :certain(animals) {
@@ -45,7 +54,7 @@ pub fn Evidence.verdict(self, taken: Instant) -> Verdict {
       and any offset: Int { @allows(offset) }
       and every offset: Int, animal: Text {
         if @allows(offset) {
-          animals.has(animal) == is_in_yard(@yard.log, animal, taken + offset)
+          animals.has(animal) == is_in_yard(@yard.log.stays, animal, taken + offset)
         }
       }
   }
@@ -53,9 +62,12 @@ pub fn Evidence.verdict(self, taken: Instant) -> Verdict {
   // A handler who forgets to log an exit doesn't put that animal in all the later pictures.
   claim if result is :certain(_) {
     every offset: Int {
-      if @allows(offset) { not is_unfinished(@yard.log, taken + offset) }
+      if @allows(offset) { not is_unfinished(@yard.log.stays, taken + offset) }
     }
   }
+
+  // Nor does one who logs a changeover late send a picture to the animal before.
+  claim if result is :certain(_) | :doubtful(:empty_yard) { not @may_be_near(taken) }
 
   // No picture is sent for review without cause.
   claim if result is :doubtful(doubt) { @has_cause(doubt, taken) }
@@ -77,11 +89,12 @@ pub fn Evidence.verdict(self, taken: Instant) -> Verdict {
     present.push(animal)
   }
 
+  if @offsets.meets(@yard.near_times, taken) { return :doubtful(:near_changeover) }
   if present.is_empty() { :doubtful(:empty_yard) } else { :certain(present) }
 }
 
 spec fn Evidence.has_cause(self, doubt: Doubt, taken: Int) -> Bool {
-  log = @yard.log
+  log = @yard.log.stays
   match doubt {
     :no_evidence => @sightings.is_empty()
     :contradiction => every offset: Int { not @allows(offset) }
@@ -95,20 +108,22 @@ spec fn Evidence.has_cause(self, doubt: Doubt, taken: Int) -> Bool {
     :empty_yard => every offset: Int, animal: Text {
       if @allows(offset) { not is_in_yard(log, animal, taken + offset) }
     }
+    :near_changeover => @may_be_near(taken)
   }
 }
 
-// The animals that were in the yard under some offset that fits, as a hint for a reviewer.
+// The animals that may have been in the yard under some offset that fits, as a reviewer's hint.
 pub fn Evidence.candidates(self, taken: Instant) -> List<Text> {
   claim every animal: Text {
     result.has(animal)
       == (not @sightings.is_empty() and any offset: Int {
-        @allows(offset) and is_in_yard(@yard.log, animal, taken + offset)
+        @allows(offset)
+          and may_be_in_yard(@yard.log.stays, @yard.log.margin, animal, taken + offset)
       })
   }
 
   if @sightings.is_empty() { return [] }
-  @yard.times.filter_map((animal, stays) => {
+  @yard.possible_times.filter_map((animal, stays) => {
     _ = try @offsets.find_common(stays, taken)
     copy animal
   })
@@ -119,11 +134,13 @@ pub fn Evidence.candidates(self, taken: Instant) -> List<Text> {
 pub proof fn never_the_wrong_animal(evidence: Evidence, real_offset: Int, taken: Instant) {
   require every sighting in evidence.sightings {
     every animal in sighting.animals {
-      is_in_yard(evidence.yard.log, animal, sighting.taken + real_offset)
+      is_in_yard(evidence.yard.log.stays, animal, sighting.taken + real_offset)
     }
   }
 
   claim if evidence.verdict(taken) is :certain(animals) {
-    every animal in animals { is_in_yard(evidence.yard.log, animal, taken + real_offset) }
+    every animal in animals {
+      is_in_yard(evidence.yard.log.stays, animal, taken + real_offset)
+    }
   }
 }

@@ -1,8 +1,9 @@
 import time
-import ./samples { SmallLog, SmallSighting, SmallSightings, seen, stay }
+import ./samples { SmallLog, SmallMargin, SmallSighting, SmallSightings, seen, stay }
+import ./yard { DayLog, Margin, Stay }
 
-fn evidence(log: [Stay], sightings: List<Sighting>) -> Evidence {
-  Evidence(Frozen.of(Yard(log)), sightings)
+fn evidence(stays: [Stay], sightings: List<Sighting>, margin: Margin = 0) -> Evidence {
+  Evidence(Frozen.of(Yard(DayLog { stays, margin })), sightings)
 }
 
 test "a picture is certain only once it's clear of the changeover" {
@@ -46,6 +47,20 @@ test "an open visit holds back only the pictures that may come after its start" 
   expect known.verdict(100) == :doubtful(:open_visit)
 }
 
+test "a picture near a logged time is doubtful, even between two visits of one animal" {
+  log = [stay("rex", 0, 100), stay("rex", 100, 200), stay("bo", 300, none)]
+
+  // The offset is exactly 0.
+  known = evidence(log, [seen(-10, ["rex"]), seen(209, ["rex"])], margin: 10)
+  for taken in [10, 89, 110, 189] { expect known.verdict(taken) == :certain(["rex"]) }
+  for taken in [-11, 210, 289] { expect known.verdict(taken) == :doubtful(:empty_yard) }
+  for taken in [-10, 9, 90, 109, 190, 209, 290, 299] {
+    expect known.verdict(taken) == :doubtful(:near_changeover)
+  }
+
+  expect known.verdict(300) == :doubtful(:open_visit)
+}
+
 test "a clock may be wrong by thousands of years" {
   (first, last) = (time.min_millis, time.max_millis)
   known = evidence([stay("rex", last - 1, last)], [seen(first, ["rex"])])
@@ -55,26 +70,33 @@ test "a clock may be wrong by thousands of years" {
 
 test "verdicts agree with trying every offset" (
   stays: SmallLog,
+  margin: SmallMargin,
   first: SmallSighting,
   more: SmallSightings,
 ) {
-  log = samples.log_of(stays)
+  for log in samples.logs_of(stays, margin) { try_every_offset(log, first, more) }
+}
 
+fn try_every_offset(log: DayLog, first: SmallSighting, more: SmallSightings) {
   // Many sightings nearly always conflict, so each shorter list is tried too.
   for count in 0..=more.size {
     sightings = samples.sightings_of([first] + more[..count])
     offsets = samples.model_offsets(log, sightings)
-    known = evidence(log, sightings)
+    known = evidence(log.stays, sightings, log.margin)
     for taken in -5..20 {
       outcomes = offsets.map(offset => samples.model_animals_at(log, taken + offset))
-      is_settled =
-        outcomes.first() is some(one) and not one.is_empty() and outcomes.all(it => it == one)
+      agree = outcomes.first() is some(one) and outcomes.all(it => it == one)
+      is_near =
+        offsets.any(offset => not samples.model_animals_near(log, taken + offset).is_empty())
+      is_settled = agree and not outcomes[0].is_empty() and not is_near
       match known.verdict(taken) {
         :certain(animals) => expect is_settled and animals.sorted() == outcomes[0]
-        :doubtful(_) => expect not is_settled
+        :doubtful(doubt) =>
+          expect not is_settled and (doubt is :near_changeover) == (agree and is_near)
       }
 
-      expect Set.of(known.candidates(taken)) == Set.of(outcomes.flat_map(it => copy it))
+      candidates = offsets.flat_map(offset => samples.model_candidates_at(log, taken + offset))
+      expect Set.of(known.candidates(taken)) == Set.of(candidates)
     }
   }
 }

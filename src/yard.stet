@@ -18,8 +18,18 @@ const end_of_time = 1 << 60
 pub data Stay { animal: Text, entered: Instant, left: Instant?, margin: Margin? = none }
   where entered < (left else end_of_time)
 
-// When the animal may have been in the yard.
+// When the animal was in the yard, by the times as written.
 fn Stay.span(self) -> Span { Span { from: @entered, until: @left else end_of_time } }
+
+// When the animal may have been in the yard.
+fn Stay.possible_span(self, day_margin: Margin) -> Span {
+  claim every at: Int {
+    (result.from <= at < result.until) == @may_include(day_margin, at)
+  }
+
+  margin = @margin else day_margin
+  Span { from: @entered - margin, until: @left.map(left => left + margin) else end_of_time }
+}
 
 // An animal can't enter the yard while it's already there.
 pub fn Stay.clashes_with(self, other: Stay) -> Bool {
@@ -28,13 +38,35 @@ pub fn Stay.clashes_with(self, other: Stay) -> Bool {
 
 pub spec fn Stay.includes(self, at: Int) -> Bool { @entered <= at < (@left else end_of_time) }
 
-pub spec fn is_in_yard(log: [Stay], animal: Str, at: Int) -> Bool {
-  any stay in log { stay.animal == animal and stay.includes(at) }
+// Whether the moment is so close to a logged time that it could really be on either side of it.
+pub spec fn Stay.is_near(self, day_margin: Int, at: Int) -> Bool {
+  margin: Int = @margin else day_margin
+  @entered - margin <= at < @entered + margin
+    or (@left is some(left) and left - margin <= at < left + margin)
+}
+
+pub spec fn Stay.may_include(self, day_margin: Int, at: Int) -> Bool {
+  @includes(at) or @is_near(day_margin, at)
+}
+
+pub data DayLog { stays: List<Stay>, margin: Margin }
+
+// By the times as written.
+pub spec fn is_in_yard(stays: [Stay], animal: Str, at: Int) -> Bool {
+  any stay in stays { stay.animal == animal and stay.includes(at) }
+}
+
+pub spec fn may_be_in_yard(stays: [Stay], day_margin: Int, animal: Str, at: Int) -> Bool {
+  any stay in stays { stay.animal == animal and stay.may_include(day_margin, at) }
+}
+
+pub spec fn is_near_changeover(stays: [Stay], day_margin: Int, at: Int) -> Bool {
+  any stay in stays { stay.is_near(day_margin, at) }
 }
 
 // Whether a stay that's still open had begun by then.
-pub spec fn is_unfinished(log: [Stay], at: Int) -> Bool {
-  any stay in log { stay.left is none and stay.entered <= at < end_of_time }
+pub spec fn is_unfinished(stays: [Stay], at: Int) -> Bool {
+  any stay in stays { stay.left is none and stay.entered <= at < end_of_time }
 }
 
 pub spec fn is_listed(times: Map<Text, Spans>, animal: Str, at: Int) -> Bool {
@@ -43,35 +75,88 @@ pub spec fn is_listed(times: Map<Text, Spans>, animal: Str, at: Int) -> Bool {
 
 // The log, arranged for asking about many pictures.
 pub type Yard {
-  pub readonly log: List<Stay>,
-  pub readonly times: Map<Text, Spans>,  // by animal
+  pub readonly log: DayLog,
+  pub readonly times: Map<Text, Spans>,           // by animal, as written
+  pub readonly possible_times: Map<Text, Spans>,  // by animal, with the margins
   pub readonly open_times: Spans,
+  pub readonly near_times: Spans,
 }
   claim every animal: Text, at: Int {
-    is_listed(@times, animal, at) == is_in_yard(@log, animal, at)
+    is_listed(@times, animal, at) == is_in_yard(@log.stays, animal, at)
   }
-  claim every at: Int { @open_times.has(at) == is_unfinished(@log, at) }
+  claim every animal: Text, at: Int {
+    is_listed(@possible_times, animal, at) == may_be_in_yard(@log.stays, @log.margin, animal, at)
+  }
+  claim every at: Int { @open_times.has(at) == is_unfinished(@log.stays, at) }
+  claim every at: Int {
+    @near_times.has(at) == is_near_changeover(@log.stays, @log.margin, at)
+  }
 
-pub fn Yard.new(log: [Stay]) -> Yard {
+pub fn Yard.new(log: DayLog) -> Yard {
   claim result.log == log
 
   var times = Map<Text, Spans>(), open_times = Spans()
-  for done, stay in log {
+  for done, stay in log.stays {
     invariant every animal: Text, at: Int {
-      is_listed(times, animal, at) == is_in_yard(log[..done], animal, at)
+      is_listed(times, animal, at) == is_in_yard(log.stays[..done], animal, at)
     }
 
-    invariant every at: Int { open_times.has(at) == is_unfinished(log[..done], at) }
+    invariant every at: Int { open_times.has(at) == is_unfinished(log.stays[..done], at) }
 
     times.get_or_insert(stay.animal, Spans()).add(stay.span())
     if stay.left is none { open_times.add(stay.span()) }
   }
 
-  Yard { log: copy log, times, open_times }
+  Yard {
+    log,
+    times,
+    possible_times: log.possible_times(),
+    open_times,
+    near_times: log.near_times(),
+  }
 }
 
-pub fn Yard.times_of(self, animal: Str) -> Spans {
-  claim every at: Int { result.has(at) == is_in_yard(@log, animal, at) }
+fn DayLog.possible_times(self) -> Map<Text, Spans> {
+  claim every animal: Text, at: Int {
+    is_listed(result, animal, at) == may_be_in_yard(@stays, @margin, animal, at)
+  }
 
-  @times.get(animal) else Spans()
+  var times = Map<Text, Spans>()
+  for done, stay in @stays {
+    invariant every animal: Text, at: Int {
+      is_listed(times, animal, at) == may_be_in_yard(@stays[..done], @margin, animal, at)
+    }
+
+    times.get_or_insert(stay.animal, Spans()).add(stay.possible_span(@margin))
+  }
+
+  times
+}
+
+fn DayLog.near_times(self) -> Spans {
+  claim every at: Int { result.has(at) == is_near_changeover(@stays, @margin, at) }
+
+  var times = Spans()
+  for done, stay in @stays {
+    invariant every at: Int {
+      times.has(at) == is_near_changeover(@stays[..done], @margin, at)
+    }
+
+    margin = stay.margin else @margin
+    if margin == 0 { continue }
+    times.add(Span { from: stay.entered - margin, until: stay.entered + margin })
+    if stay.left is some(left) {
+      times.add(Span { from: left - margin, until: left + margin })
+    }
+  }
+
+  times
+}
+
+pub fn Yard.possible_times_of(self, animal: Str) -> Spans {
+  claim every at: Int {
+    result.has(at) == may_be_in_yard(@log.stays, @log.margin, animal, at)
+  }
+
+  @possible_times.get(animal) else Spans()
 }
