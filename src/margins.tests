@@ -1,0 +1,181 @@
+// How the log's margins change a clock's report, the pictures and the galleries.
+import json
+import tasks
+import server/scenarios { Reply, kill, start }
+import ./scenes { PhotoDay, created_id, jpeg, named, visit_form, with_server }
+
+with scenarios
+
+// Rex is logged from 10:00, Bo from 10:10, and Cy from 10:20 to 10:30. Pictures A and D are
+// identified as Rex, though they're 20 s further apart than his visit is long.
+data RoughDay {
+  day: PhotoDay,
+  cy: Text,
+  camera: Text,
+  rex_visit: Text,
+  cy_visit: Text,
+  photos: Map<Text, Text> = Map(),  // by letter
+}
+
+fn RoughDay.new() -> RoughDay {
+  day = PhotoDay()
+  (cy, camera) = (created_id(day.staff.post("/animals", named("Cy"))), day.add_camera("Canon"))
+  rex_visit = created_id(day.log(day.rex, "10:00", "10:10"))
+  _ = created_id(day.log(day.bo, "10:10", "10:20"))
+  cy_visit = created_id(day.log(cy, "10:20", "10:30"))
+
+  var scene = RoughDay { day, cy, camera, rex_visit, cy_visit }
+  times = "10:00:00 10:05:00 10:09:50 10:10:20 10:15:00 10:20:00 10:25:00 10:30:30 10:35:00"
+  for i, taken in times.words().list() { scene.photos["ABCDEFGHI"[i..i + 1]] = scene.upload(taken) }
+  for letter in ["A", "D"] {
+    expect day.identify(scene.photo(letter), [day.rex]).status() == 200
+  }
+
+  scene
+}
+
+fn RoughDay.with_margin(margin_ms: Int) -> RoughDay {
+  scene = RoughDay()
+  scene.day.set_margin(margin_ms)
+  scene
+}
+
+fn RoughDay.upload(self, taken: Str) -> Text {
+  path = "/cameras/{@camera}/photos?filename=IMG.JPG&taken_at=2027-03-01T{taken}"
+  created_id(@day.volunteer.call_with_bytes("POST", path, jpeg(taken)))
+}
+
+fn RoughDay.photo(self, letter: Str) -> Text { @photos.get(letter) else panic("it was uploaded") }
+
+// How a picture is sorted, with any candidates, as in "doubtful ambiguous Rex Bo".
+fn RoughDay.describe(self, photo: Str) -> Text {
+  var words: List<Text> = [@day.sorted_as(photo)]
+  reply = @day.volunteer.get("/photos/{photo}")
+  if reply.contains("candidates") {
+    words.append(json.decode<List<Text>>(reply.json_at("candidates")))
+  }
+
+  words.join(" ").replace(@day.rex, "Rex").replace(@day.bo, "Bo").replace(@cy, "Cy")
+}
+
+fn RoughDay.sorted_as(self, letter: Str) -> Text { @describe(@photo(letter)) }
+
+// The pictures that a reply names, as in "AD".
+fn RoughDay.letters_in(self, reply: Reply) -> Text {
+  expect reply.status() == 200
+  @photos.keys().filter(letter => reply.contains(@photo(letter))).join("")
+}
+
+fn RoughDay.gallery(self, animal: Str) -> Text {
+  @letters_in(@day.staff.get("/animals/{animal}/gallery"))
+}
+
+fn RoughDay.report(self) -> Reply { @day.volunteer.get("/cameras/{@camera}") }
+
+fn RoughDay.give_rex(self, margin_ms: Int?) -> Reply {
+  @day.volunteer.put("/visits/{@rex_visit}", visit_form(@day.rex, "10:00", "10:10", margin_ms))
+}
+
+fn RoughDay.expect_half_a_minute(self) {
+  expect @report().json_at("offsets") == `[{"min_ms":-30000,"max_ms":9999}]`
+  expect @sorted_as("B") == "automatic Rex"
+  expect @sorted_as("C") == "doubtful near_changeover Rex Bo"
+  expect @sorted_as("E") == "automatic Bo"
+  expect @sorted_as("F") == "doubtful ambiguous Bo Cy"
+  expect @sorted_as("G") == "automatic Cy"
+  expect @sorted_as("H") == "doubtful near_changeover Cy"
+  expect @sorted_as("I") == "doubtful empty_yard"
+  expect @letters_in(@day.staff.get("/days/{@day.id}/photos?status=doubtful")) == "CFHI"
+  expect @day.staff.get("/days/{@day.id}").int_at("photos.doubtful") == 4
+  expect @day.publish().status() == 409
+}
+
+test "a day's margin ends a contradiction, and leaves pictures near a changeover for review" {
+  with_server(() => {
+    scene = RoughDay.with_margin(30_000)
+    scene.expect_half_a_minute()
+    kill()
+    start([])
+    scene.expect_half_a_minute()
+  })
+}
+
+test "a picture is automatic up to the last millisecond that's clear of the margin" {
+  with_server(() => {
+    scene = RoughDay.with_margin(30_000)
+    expect scene.describe(scene.upload("10:00:59.999")) == "doubtful near_changeover Rex"
+    expect scene.describe(scene.upload("10:01:00")) == "automatic Rex"
+    expect scene.describe(scene.upload("10:09:20")) == "automatic Rex"
+    expect scene.describe(scene.upload("10:09:20.001")) == "doubtful near_changeover Rex Bo"
+  })
+}
+
+test "a visit's own margin replaces the day's, whether larger or smaller" {
+  with_server(() => {
+    scene = RoughDay()
+    expect scene.give_rex(30_000).status() == 200
+    expect scene.report().json_at("offsets") == `[{"min_ms":-30000,"max_ms":9999}]`
+    expect scene.sorted_as("C") == "doubtful near_changeover Rex"
+    expect scene.sorted_as("H") == "doubtful empty_yard"
+
+    expect scene.give_rex(0).int_at("margin_ms") == 0
+    scene.day.set_margin(30_000)
+    expect scene.report().text_at("clock") == "contradictory"
+
+    expect not scene.give_rex(none).contains("margin_ms")
+    scene.expect_half_a_minute()
+  })
+}
+
+test "a new margin changes a published day's galleries at once, and nobody's choice" {
+  with_server(() => {
+    scene = RoughDay.with_margin(30_000)
+    (day, animals) = (scene.day, [scene.day.rex, scene.day.bo, scene.cy])
+    expect day.review(scene.photo("C"), [day.rex]).status() == 204
+    for letter in ["F", "H", "I"] { expect day.review(scene.photo(letter), []).status() == 204 }
+    expect day.publish().status() == 200
+    expect animals.map(animal => scene.gallery(animal)) == ["ABCD", "E", "G"]
+    expect scene.give_rex(1_000).status() == 403
+
+    day.set_margin(300_000)
+    for letter in ["B", "E", "G"] {
+      expect day.sorted_as(scene.photo(letter)) == "doubtful near_changeover"
+    }
+
+    expect animals.map(animal => scene.gallery(animal)) == ["ACD", "", ""]
+    expect day.staff.get("/animals/{day.bo}/gallery/{scene.photo("E")}").status() == 404
+
+    day.set_margin(30_000)
+    expect animals.map(animal => scene.gallery(animal)) == ["ABCD", "E", "G"]
+  })
+}
+
+test "an open visit has a margin before its start" {
+  with_server(() => {
+    scene = RoughDay.with_margin(30_000)
+    expect scene.day.correct(scene.cy_visit, scene.cy, "10:20", none).status() == 200
+    expect scene.describe(scene.upload("10:19:20")) == "automatic Bo"
+    expect scene.describe(scene.upload("10:19:30")) == "doubtful near_changeover Bo Cy"
+    expect scene.sorted_as("F") == "doubtful open_visit Bo Cy"
+    expect scene.sorted_as("G") == "doubtful open_visit Cy"
+  })
+}
+
+test "a wider margin that races with publishing is kept, and lets no doubtful picture out" {
+  with_server(() => {
+    scene = RoughDay.with_margin(30_000)
+    day = scene.day
+    for letter in ["C", "F", "H", "I"] {
+      expect day.review(scene.photo(letter), []).status() == 204
+    }
+
+    (published, _) =
+      simulate(only: [], () => tasks.all(() => day.publish(), () => day.set_margin(300_000)))
+
+    expect published.status() == 409 or published.int_at("margin_ms") == 30_000
+    shown = day.staff.get("/days/{day.id}")
+    expect shown.int_at("margin_ms") == 300_000
+    expect shown.json_at("is_published") == "{published.status() == 200}"
+    expect scene.gallery(day.bo) == ""
+  })
+}
