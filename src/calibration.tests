@@ -1,9 +1,8 @@
 import tasks
-import ./samples { exact, seen, stay }
-import ./yard { Stay }
+import ./samples { SmallLog, SmallSightings, exact, model_offsets, seen, stay }
 
 fn offsets(log: [Stay], sightings: [Sighting]) -> List<(Int, Int)> {
-  fitting_offsets(Yard(exact(log)), sightings).list.map(span => (span.from, span.until))
+  fitting_offsets(PossibleTimes(exact(log)), sightings).list.map(span => (span.from, span.until))
 }
 
 test "each identification narrows the offset" {
@@ -33,8 +32,32 @@ test "stays that overlap don't multiply the spans" {
 test "only an open visit leaves the offset with no end, even at the widest margin" {
   left: Instant? = each(none, some(time.max_millis))
   log = DayLog { stays: [stay("rex", 0, left)], margin: 600_000 }
-  span = fitting_offsets(Yard(log), [seen(time.min_millis, ["rex"])]).list[0]
+  span = fitting_offsets(PossibleTimes(log), [seen(time.min_millis, ["rex"])]).list[0]
   expect last_offset(span) == left.map(end => end + 599_999 - time.min_millis)
+}
+
+test "the margin that's needed goes up to the widest, and no further" {
+  stays: List<Stay> = [stay("rex", 0, 1)]
+  expect margin_needed(stays, [seen(0, ["rex"])]) == 0
+  expect margin_needed(stays, [seen(0, ["rex"]), seen(1, ["rex"])]) == 1
+  expect margin_needed(stays, [seen(0, ["rex"]), seen(1_200_000, ["rex"])]) == 600_000
+  expect margin_needed(stays, [seen(0, ["rex"]), seen(1_200_001, ["rex"])]) is none
+  expect margin_needed(stays, [seen(0, ["not logged"])]) is none
+}
+
+test "the margin that's needed agrees with trying each in turn" (
+  small: SmallLog,
+  named: SmallSightings,
+) {
+  sightings = samples.sightings_of(named)
+  for log in samples.logs_of(small, 0) {
+    // By 40, a stay that follows the day's margin covers all of this small world.
+    least = List.filled_by(41, i => i).first_where(margin => {
+      not model_offsets(DayLog { ..log, margin }, sightings).is_empty()
+    })
+
+    expect margin_needed(log.stays, sightings) == least
+  }
 }
 
 type AnimalCount = Int where 1 <= it <= 20
@@ -51,7 +74,7 @@ test "a camera's offsets take under a second, however crowded the log" (
   sightings = List.filled_by(200, i => seen(i * 3, animals))
   span_count = tasks.isolated(
     limits: tasks.Limits { cpu: :total(1s) },
-    () => fitting_offsets(Yard(exact(log)), sightings).list.size,
+    () => fitting_offsets(PossibleTimes(exact(log)), sightings).list.size,
   )
 
   expect span_count >= 19_000

@@ -12,7 +12,7 @@ import ./facts
 import ./sorting { Sorter }
 import ./state { database, Camera, Name, State }
 import ./verdicts { Evidence }
-import ./yard { max_margin }
+import ./yard { Margin, max_margin }
 
 pub fn add_routes(edit router: http.Router<Text>) {
   router.write("POST /days/:id/cameras", add)
@@ -33,6 +33,7 @@ pub data CameraView is Json {
   clock: ClockStatus,
   offsets: List<OffsetRange> = [],
   conflict: List<ConflictingPhoto> = [],
+  margin_needed_ms: Margin? = none,
 }
 
 // Whether it's one of the camera's identifications, as that's stored.
@@ -77,9 +78,18 @@ spec fn is_within(ranges: [OffsetRange], offset: Int) -> Bool {
   any range in ranges { range.min_ms <= offset <= (range.max_ms else offset) }
 }
 
+// Only a contradictory report has one. It and every wider margin would do, and no other would.
+spec fn shows_margin_needed(report: CameraView, state: State, day: Str, camera: Str) -> Bool {
+  if report.clock is not :contradictory { return report.margin_needed_ms is none }
+  every margin: Margin {
+    facts.would_fit(state, day, camera, margin)
+      == (report.margin_needed_ms is some(least) and least <= margin)
+  }
+}
+
 // The ranges are exact for any error that a clock can have. Past that, an open visit's has no end.
 spec fn is_true_report(report: CameraView, state: State, day: Str, camera: Str) -> Bool {
-  report.id == camera and match report.clock {
+  report.id == camera and shows_margin_needed(report, state, day, camera) and match report.clock {
     :unknown => not facts.has_evidence(state, camera) and report.conflict.is_empty()
     :narrowed => facts.has_evidence(state, camera)
       and report.conflict.is_empty()
@@ -109,7 +119,8 @@ fn view(id: Str, name: Str, sorter: Sorter) -> CameraView {
   if conflicts.find(evidence.yard, evidence.sightings) is some(found) {
     conflict = found.map(conflicting_photo)
     proof shows_the_conflict(conflict, found, evidence, sorter.state, sorter.day, id)
-    return CameraView { id, name, clock: :contradictory, conflict }
+    margin_needed_ms = calibration.margin_needed(evidence.yard.log.stays, evidence.sightings)
+    return CameraView { id, name, clock: :contradictory, conflict, margin_needed_ms }
   }
 
   offsets = evidence.offsets.list.map(span => {

@@ -41,7 +41,7 @@ pub fn find(yard: Yard, sightings: [Sighting]) -> List<Sighting>? {
   claim (result is not none) == conflict(yard.log, sightings)
   claim if result is some(found) { explains(yard.log, sightings, found) }
 
-  if fitting_offsets(yard, sightings).first() is not none { return none }
+  if fitting_offsets(yard.possible, sightings).first() is not none { return none }
   find_one_or_two(yard, sightings) else find_group(yard, sightings)
 }
 
@@ -54,7 +54,7 @@ spec fn are_offsets_of(allowed: [Spans], log: DayLog, sightings: [Sighting]) -> 
 fn offsets_of_each(yard: Yard, sightings: [Sighting]) -> List<Spans> {
   claim are_offsets_of(result, yard.log, sightings)
 
-  sightings.map(sighting => fitting_offsets(yard, [sighting]))
+  sightings.map(sighting => fitting_offsets(yard.possible, [sighting]))
 }
 
 fn find_one_or_two(yard: Yard, sightings: [Sighting]) -> List<Sighting>? {

@@ -79,6 +79,19 @@ pub spec fn offset_fits(state: State, day: Str, camera: Str, offset: Int) -> Boo
   }
 }
 
+// Whether some offset would fit the camera, if the day's margin were this one.
+pub spec fn would_fit(state: State, day: Str, camera: Str, margin: Int) -> Bool {
+  any offset: Int {
+    every id: Text {
+      if state.photos.row(id) is some(photo) and is_evidence(photo, camera) {
+        every animal in identified_as(photo) {
+          may_have_been_in_yard(state, day, margin, animal, photo.taken + offset)
+        }
+      }
+    }
+  }
+}
+
 // Whether the evidence is enough. Some offset fits and gives an animal, all that fit give the same
 // ones, and none puts the picture in a visit that's still open, or near a logged time.
 pub spec fn is_settled(state: State, photo: Photo) -> Bool {

@@ -90,6 +90,38 @@ fn RoughDay.expect_half_a_minute(self) {
   expect @day.publish().status() == 409
 }
 
+test "a contradictory clock's report has the least margin that would end it" {
+  with_server(() => {
+    scene = RoughDay()
+    report = scene.report()
+    expect scene.day.staff.get("/days/{scene.day.id}").int_at("margin_ms") == 0
+    expect report.text_at("clock") == "contradictory" and scene.letters_in(report) == "AD"
+    expect report.int_at("margin_needed_ms") == 10_001
+
+    scene.day.set_margin(10_000)
+    expect scene.report().body == report.body
+
+    scene.day.set_margin(10_001)
+    expect scene.report().text_at("clock") == "narrowed"
+    expect scene.report().json_at("offsets") == `[{"min_ms":-10001,"max_ms":-10000}]`
+    expect not scene.report().contains("margin_needed_ms")
+  })
+}
+
+test "a wrong identification needs a margin of minutes, even once its picture is left out" {
+  with_server(() => {
+    scene = RoughDay.with_margin(30_000)
+    day = scene.day
+    reply = day.identify(scene.photo("B"), [scene.cy])
+    expect reply.text_at("clock") == "contradictory" and scene.letters_in(reply) is "AB" | "BD"
+    expect reply.int_at("margin_needed_ms") == 460_001
+    expect day.volunteer.get("/days/{day.id}/cameras").json_at("cameras.0") == reply.body
+
+    expect day.review(scene.photo("B"), []).status() == 204
+    expect scene.report().body == reply.body
+  })
+}
+
 test "a day's margin ends a contradiction, and leaves pictures near a changeover for review" {
   with_server(() => {
     scene = RoughDay.with_margin(30_000)
@@ -121,6 +153,7 @@ test "a visit's own margin replaces the day's, whether larger or smaller" {
     expect scene.give_rex(0).int_at("margin_ms") == 0
     scene.day.set_margin(30_000)
     expect scene.report().text_at("clock") == "contradictory"
+    expect not scene.report().contains("margin_needed_ms")
 
     expect not scene.give_rex(none).contains("margin_ms")
     scene.expect_half_a_minute()

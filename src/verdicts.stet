@@ -34,7 +34,7 @@ pub type Evidence {
 pub fn Evidence.new(take yard: Frozen<Yard>, take sightings: List<Sighting>) -> Evidence {
   claim result.yard.log == (old yard).log and result.sightings == old sightings
 
-  offsets = calibration.fitting_offsets(yard, sightings)
+  offsets = calibration.fitting_offsets(yard.possible, sightings)
   Evidence { yard, sightings, offsets }
 }
 
@@ -123,7 +123,7 @@ pub fn Evidence.candidates(self, taken: Instant) -> List<Text> {
   }
 
   if @sightings.is_empty() { return [] }
-  @yard.possible_times.filter_map((animal, stays) => {
+  @yard.possible.by_animal.filter_map((animal, stays) => {
     _ = try @offsets.find_common(stays, taken)
     copy animal
   })

@@ -73,20 +73,51 @@ pub spec fn is_listed(times: Map<Text, Spans>, animal: Str, at: Int) -> Bool {
   times.get(animal) is some(stays) and stays.has(at)
 }
 
+// When each animal may have been in the yard. That's all it takes to find the offsets that fit, so
+// trying another margin doesn't need a whole Yard.
+pub type PossibleTimes {
+  pub readonly log: ProofOnly<DayLog>,
+  pub readonly by_animal: Map<Text, Spans>,
+}
+  claim every animal: Text, at: Int {
+    is_listed(@by_animal, animal, at) == may_be_in_yard(@log.stays, @log.margin, animal, at)
+  }
+
+pub fn PossibleTimes.new(log: DayLog) -> PossibleTimes {
+  claim identical(result.log, log)
+
+  var by_animal = Map<Text, Spans>()
+  for done, stay in log.stays {
+    invariant every animal: Text, at: Int {
+      is_listed(by_animal, animal, at) == may_be_in_yard(log.stays[..done], log.margin, animal, at)
+    }
+
+    by_animal.get_or_insert(stay.animal, Spans()).add(stay.possible_span(log.margin))
+  }
+
+  PossibleTimes { log: proof_only(log), by_animal }
+}
+
+pub fn PossibleTimes.times_of(self, animal: Str) -> Spans {
+  claim every at: Int {
+    result.has(at) == may_be_in_yard(@log.stays, @log.margin, animal, at)
+  }
+
+  @by_animal.get(animal) else Spans()
+}
+
 // The log, arranged for asking about many pictures.
 pub type Yard {
   pub readonly log: DayLog,
-  pub readonly times: Map<Text, Spans>,           // by animal, as written
-  pub readonly possible_times: Map<Text, Spans>,  // by animal, with the margins
+  pub readonly times: Map<Text, Spans>,  // by animal, as written
+  pub readonly possible: PossibleTimes,
   pub readonly open_times: Spans,
   pub readonly near_times: Spans,
 }
   claim every animal: Text, at: Int {
     is_listed(@times, animal, at) == is_in_yard(@log.stays, animal, at)
   }
-  claim every animal: Text, at: Int {
-    is_listed(@possible_times, animal, at) == may_be_in_yard(@log.stays, @log.margin, animal, at)
-  }
+  claim identical(@possible.log, @log)
   claim every at: Int { @open_times.has(at) == is_unfinished(@log.stays, at) }
   claim every at: Int {
     @near_times.has(at) == is_near_changeover(@log.stays, @log.margin, at)
@@ -107,30 +138,7 @@ pub fn Yard.new(log: DayLog) -> Yard {
     if stay.left is none { open_times.add(stay.span()) }
   }
 
-  Yard {
-    log,
-    times,
-    possible_times: log.possible_times(),
-    open_times,
-    near_times: log.near_times(),
-  }
-}
-
-fn DayLog.possible_times(self) -> Map<Text, Spans> {
-  claim every animal: Text, at: Int {
-    is_listed(result, animal, at) == may_be_in_yard(@stays, @margin, animal, at)
-  }
-
-  var times = Map<Text, Spans>()
-  for done, stay in @stays {
-    invariant every animal: Text, at: Int {
-      is_listed(times, animal, at) == may_be_in_yard(@stays[..done], @margin, animal, at)
-    }
-
-    times.get_or_insert(stay.animal, Spans()).add(stay.possible_span(@margin))
-  }
-
-  times
+  Yard { log, times, possible: PossibleTimes(log), open_times, near_times: log.near_times() }
 }
 
 fn DayLog.near_times(self) -> Spans {
@@ -151,12 +159,4 @@ fn DayLog.near_times(self) -> Spans {
   }
 
   times
-}
-
-pub fn Yard.possible_times_of(self, animal: Str) -> Spans {
-  claim every at: Int {
-    result.has(at) == may_be_in_yard(@log.stays, @log.margin, animal, at)
-  }
-
-  @possible_times.get(animal) else Spans()
 }
