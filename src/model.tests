@@ -3,7 +3,7 @@
 // a route saves what it was sent, the queue, the counts, the order of a gallery and the JSON.
 import json
 import server/scenarios { TestClient, kill, start }
-import ./samples { Length, Tick }
+import ./samples { Length, SmallMargin, Tick }
 import ./scenes { PhotoDay, created_id, named, person, with_server }
 
 with scenarios
@@ -15,13 +15,14 @@ type Lens = canon | nikon
 // A position among the visits or the pictures, which wraps around.
 type Pick = Int where 0 <= it <= 7
 
-// Times are whole minutes, so offsets of whole minutes stand for all the others.
-data Times { entered: Tick, length: Length? }
+// Times and margins are whole minutes, so offsets of whole minutes stand for all the others.
+data Times { entered: Tick, length: Length?, margin: SmallMargin? = none }
 
 type Step =
   | log(Pet, Times)
   | correct(Pick, Pet, Times)
   | unlog(Pick)
+  | set_margin(SmallMargin)
   | upload(Lens, Tick)
   | identify(Pick, Pet, Pet?)
   | review(Pick, Pets)
@@ -43,13 +44,19 @@ data ModelPhoto {
   review: List<Text>? = none,
 }
 
-data Sorted { status: Text, animals: List<Text> = [], doubt: Text? = none }
+data Sorted {
+  status: Text,
+  animals: List<Text> = [],
+  doubt: Text? = none,
+  candidates: List<Text> = [],
+}
 
 // Written from SPEC.md and NOTES.md. It calls none of the code that it checks.
 data Model {
   visits: List<ModelVisit> = [],
   photos: List<ModelPhoto> = [],
   is_published: Bool = false,
+  margin: Int = 0,
 }
 
 fn Times.has(self, at: Int) -> Bool {
@@ -64,6 +71,18 @@ fn Model.animals_at(self, at: Int) -> List<Text> {
   @visits_at(at).map(visit => copy visit.animal).sorted()
 }
 
+fn Model.visits_near(self, at: Int) -> List<ModelVisit> {
+  @visits.filter(visit => {
+    Times { entered, length, margin: own } = visit.times
+    margin = own else @margin
+    [entered, entered + (length else 0)].any(logged => -margin <= at - logged < margin)
+  })
+}
+
+fn Model.candidates_at(self, at: Int) -> List<Text> {
+  (@visits_at(at) + @visits_near(at)).map(visit => copy visit.animal)
+}
+
 fn Model.sort(self, photo: ModelPhoto) -> Sorted {
   if photo.review is some(animals) { return Sorted { status: "reviewed", animals } }
   if not photo.identified_as.is_empty() {
@@ -73,7 +92,7 @@ fn Model.sort(self, photo: ModelPhoto) -> Sorted {
   evidence =
     @photos.filter(other => not other.identified_as.is_empty() and other.lens == photo.lens)
   offsets = List.filled_by(81, i => i - 40).filter(offset => evidence.all(seen => {
-    seen.identified_as.all(animal => @animals_at(seen.taken + offset).has(animal))
+    seen.identified_as.all(animal => @candidates_at(seen.taken + offset).has(animal))
   }))
 
   outcomes = offsets.map(offset => @animals_at(photo.taken + offset))
@@ -87,13 +106,17 @@ fn Model.sort(self, photo: ModelPhoto) -> Sorted {
     "open_visit"
   } else if outcomes.any(animals => animals != outcomes[0]) {
     "ambiguous"
+  } else if offsets.any(offset => not @visits_near(photo.taken + offset).is_empty()) {
+    "near_changeover"
   } else if outcomes[0].is_empty() {
     "empty_yard"
   } else {
     return Sorted { status: "automatic", animals: outcomes[0] }
   }
 
-  Sorted { status: "doubtful", doubt }
+  if evidence.is_empty() { return Sorted { status: "doubtful", doubt } }
+  candidates = Set.of(offsets.flat_map(offset => @candidates_at(photo.taken + offset)))
+  Sorted { status: "doubtful", doubt, candidates: candidates.keys().sorted() }
 }
 
 fn Model.has_room(self, id: Str, animal: Str, times: Times) -> Bool {
@@ -119,6 +142,7 @@ fn Run.reports(self) -> Text { @day.staff.get("/days/{@day.id}/cameras").body }
 
 fn clock(hour: Int, minute: Int) -> Text { "{hour}:{minute.zero_pad(2)}" }
 fn Times.left(self) -> Text? { @length.map(n => clock(10, @entered + n)) }
+fn Times.margin_ms(self) -> Int? { @margin.map(minutes => minutes * 60_000) }
 
 fn Run.take_step(edit self, step: Step) {
   (visits, photos) = (@model.visits.size, @model.photos.size)
@@ -142,6 +166,10 @@ fn Run.take_step(edit self, step: Step) {
     }
     :unlog(pick) => if visits > 0 {
       expect @day.staff.delete("/visits/{@model.visits.remove(pick % visits).id}").status() == 204
+    }
+    :set_margin(minutes) => {
+      @day.set_margin(minutes * 60_000)
+      @model.margin = minutes
     }
     :upload(lens, taken) => {
       reply = @day.upload(@cameras[Int(lens)], clock(15, taken))
@@ -210,7 +238,11 @@ fn Run.compare(self) {
     expect listed.text_at("photos.{i}.id") == photo.id
     expect listed.text_at("photos.{i}.status") == sorted.status
     expect listed.json_at("photos.{i}.animals") == json.encode(sorted.animals)
-    if sorted.doubt is some(doubt) { expect listed.text_at("photos.{i}.doubt") == doubt }
+    if sorted.doubt is some(doubt) {
+      expect listed.text_at("photos.{i}.doubt") == doubt
+      expect listed.json_at("photos.{i}.candidates") == json.encode(sorted.candidates)
+    }
+
     if photo.identified_as.is_empty() {
       expect not listed.json_at("photos.{i}").contains("identified_as")
     } else {
@@ -257,6 +289,7 @@ fn play(steps: [Step]) {
 
     // Another day has the same animals at the same times, and must make no difference.
     other = PhotoDay { ..day, id: created_id(day.staff.post("/days", named("Summer"))) }
+    other.set_margin(600_000)
     _ = created_id(other.log(day.bo, "10:00", none))
     expect other.identify(created_id(other.upload(other.add_camera("Canon"), "15:02")), [day.bo])
         .status()
@@ -285,6 +318,9 @@ test "the server agrees with a plain model of a day" (steps: Steps) {
 test "it agrees through every kind of step, and every reason for doubt" {
   set_time_limit(120s)
   play([
+    :set_margin(1),
+    :correct(0, :rex, Times { entered: 0, length: 6, margin: 0 }),
+    :set_margin(0),
     :upload(:nikon, 1),
     :upload(:canon, 12),
     :upload(:canon, 2),
