@@ -63,5 +63,13 @@ def create(path, body):
     return call("POST", path, body, 201)["id"]
 
 
+def all_photos(day):
+    page = timed("a page of pictures", "GET", f"/days/{day}/photos?limit=1000")
+    yield from page["photos"]
+    while "next" in page:
+        page = call("GET", f"/days/{day}/photos?limit=1000&from={page['next']}")
+        yield from page["photos"]
+
+
 def stamp(seconds):
     return (OPENING + timedelta(seconds=seconds)).isoformat()

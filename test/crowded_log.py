@@ -30,7 +30,7 @@ def upload(camera, i):
 
 
 def crowded_day(animals):
-    """Returns a camera of the day, and its pictures."""
+    """Returns the day, one of its cameras, and that camera's pictures."""
     day = create("/days", {"name": "Crowded"})
     cameras = [create(f"/days/{day}/cameras", {"name": f"Camera {i}"}) for i in range(CAMERAS)]
     photos = each(lambda i: upload(cameras[i // IDENTIFIED], i % IDENTIFIED), range(CAMERAS * IDENTIFIED))
@@ -44,7 +44,7 @@ def crowded_day(animals):
         create(f"/days/{day}/visits", {"animal": animals[animal], **times})
 
     each(log, ENTRIES)
-    return cameras[0], photos[:IDENTIFIED]
+    return day, cameras[0], photos[:IDENTIFIED]
 
 
 def publish_a_picture_of(animal):
@@ -61,7 +61,7 @@ def main():
         log_in()
         animals = [create("/animals", {"name": f"Pet {i}"}) for i in range(ANIMALS)]
         published = publish_a_picture_of(animals[0])
-        camera, photos = crowded_day(animals)
+        day, camera, photos = crowded_day(animals)
 
         # The adoption site doesn't notice.
         gallery = within(5, "GET", f"/animals/{animals[0]}/gallery")
@@ -82,6 +82,16 @@ def main():
         # However long the clock's report takes, a person's choice is saved.
         report = call("PUT", f"/photos/{photos[0]}/identification", {"animals": animals[:-1]})
         assert report["clock"] == "narrowed"
+
+        # With margins of their own, these visits stay as crowded at each margin that's tried for the day.
+        visits = {visit.pop("id"): visit for visit in call("GET", f"/days/{day}/visits")["visits"]}
+        each(lambda id: call("PUT", f"/visits/{id}", {**visits[id], "margin_ms": 0}), visits)
+
+        # The first becomes that of a latecomer, whom only the day's margin can bring within reach.
+        late, entered = create("/animals", {"name": "Late"}), last + 400_000
+        call("PUT", f"/visits/{next(iter(visits))}", {"animal": late, "entered_at": stamp(entered / 1000) + "Z"})
+        report = within(20, "PUT", f"/photos/{photos[0]}/identification", {"animals": [late]})
+        assert report["margin_needed_ms"] == entered - last, report
     finally:
         server.kill()
 

@@ -6,7 +6,7 @@ The script knows each camera's real error, so it checks every assignment against
 import hashlib
 import random
 
-from built_server import JPEG, call, create, each, log_in, stamp, start, timed
+from built_server import JPEG, all_photos, call, create, each, log_in, stamp, start, timed
 
 ANIMALS, VISITS, CAMERAS, PHOTOS, IDENTIFIED, FILE_BYTES = 500, 2_000, 50, 10_000, 200, 64 << 20
 VISIT_SECONDS = 20
@@ -15,14 +15,6 @@ VISIT_SECONDS = 20
 def visit(animal, index):
     times = {"entered_at": index * VISIT_SECONDS, "left_at": (index + 1) * VISIT_SECONDS}
     return {"animal": animal, **{name: stamp(at) + "Z" for name, at in times.items()}}
-
-
-def all_photos(day):
-    page = timed("a page of pictures", "GET", f"/days/{day}/photos?limit=1000")
-    yield from page["photos"]
-    while "next" in page:
-        page = call("GET", f"/days/{day}/photos?limit=1000&from={page['next']}")
-        yield from page["photos"]
 
 
 def main():

@@ -1,5 +1,5 @@
 #!/usr/bin/env python3
-"""Opens data that was saved before there were owners, or reviews that keep an identification.
+"""Opens data that was saved before there were margins, owners, or reviews that keep an identification.
 
 old_data.tar.gz is the data folder as the build of commit 7de6733 left it, with the day of
 src/reviews.tests. Pictures 1, 5 and 9 were identified as Rex. Then 1 was reviewed as Rex and 9 with
@@ -28,6 +28,9 @@ def check_the_day():
     """Returns the one picture that has an identification."""
     names = {animal["id"]: animal["name"] for animal in call("GET", "/animals")["animals"]}
     [day] = call("GET", "/days")["days"]
+    visits = call("GET", f"/days/{day['id']}/visits")["visits"]
+    assert day["margin_ms"] == 0 and len(visits) == 3 and not any("margin_ms" in visit for visit in visits)
+
     [camera] = call("GET", f"/days/{day['id']}/cameras")["cameras"]
     assert camera["offsets"] == [{"min_ms": -300_000, "max_ms": 299_999}], camera
 
