@@ -110,6 +110,23 @@ fn conflicting_photo(sighting: Sighting) -> ConflictingPhoto {
   ConflictingPhoto { photo: sighting.photo, taken_at, animals: sighting.animals }
 }
 
+fn margin_needed(id: Str, sorter: Sorter) -> Margin? {
+  claim every margin: Margin {
+    facts.would_fit(sorter.state, sorter.day, id, margin)
+      == (result is some(least) and least <= margin)
+  }
+
+  evidence = sorter.evidence(id)
+  prove every margin: Margin {
+    calibration.is_enough(margin, evidence.yard.log.stays, evidence.sightings)
+      == facts.would_fit(sorter.state, sorter.day, id, margin)
+  } by {
+    sorting.matches_at_any_margin(evidence, sorter.state, sorter.day, id, margin)
+  }
+
+  calibration.margin_needed(evidence.yard.log.stays, evidence.sightings)
+}
+
 fn view(id: Str, name: Str, sorter: Sorter) -> CameraView {
   claim is_true_report(result, sorter.state, sorter.day, id)
 
@@ -119,7 +136,7 @@ fn view(id: Str, name: Str, sorter: Sorter) -> CameraView {
   if conflicts.find(evidence.yard, evidence.sightings) is some(found) {
     conflict = found.map(conflicting_photo)
     proof shows_the_conflict(conflict, found, evidence, sorter.state, sorter.day, id)
-    margin_needed_ms = calibration.margin_needed(evidence.yard.log.stays, evidence.sightings)
+    margin_needed_ms = margin_needed(id, sorter)
     return CameraView { id, name, clock: :contradictory, conflict, margin_needed_ms }
   }
 
@@ -189,6 +206,23 @@ fn list(_: Volunteer, request: Request, id: Str) -> CameraList {
     _ = error.found(state.days.get(id))
     CameraList { cameras: reports(state, id) }
   })
+}
+
+// The harm that must never happen. A log that's within its margins casts no doubt on true
+// identifications.
+pub proof fn the_truth_never_conflicts(
+  state: State,
+  id: Str,
+  truth: Map<Text, facts.RealTimes>,
+  real_offset: Int,
+) {
+  require state.cameras.row(id) is some(camera)
+    and facts.is_truthful(state, camera.day, id, truth, real_offset)
+
+  claim if report(state, id) returns made { made.clock is not :contradictory }
+
+  prove state.cameras.row(id) is some(camera)
+    and facts.offset_fits(state, camera.day, id, real_offset)
 }
 
 proof fn shows_the_conflict(

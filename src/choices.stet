@@ -58,6 +58,10 @@ spec fn is_rest_as_before(before: State, after: State, id: Str) -> Bool {
       facts.offset_fits(after, day, camera, offset)
         == facts.offset_fits(before, day, camera, offset)
     }
+    and every day: Text, camera: Text, margin: Int, offset: Int {
+      facts.fits_with_margin(after, day, camera, margin, offset)
+        == facts.fits_with_margin(before, day, camera, margin, offset)
+    }
     and every other: Text, animal: Text {
       if other != id and before.photos.row(other) is some(photo) {
         after.photos.row(other) == photo

@@ -84,6 +84,10 @@ fn set_published(edit state: State, tx: Tx, id: Str, is_published: Bool) -> Resp
   var day = error.found(state.days.get(id))
   day.is_published = is_published
   state.days.put(id, day)
+  prove every other: Text {
+    facts.margin_of(state, other) == facts.margin_of(old state, other)
+  }
+
   http.json_of(200, view(id, day))
 }
 

@@ -1,6 +1,7 @@
 // The spec's terms, for the claims about what's stored. They read the rows themselves, and use none
 // of the indexes or code that the claims judge.
 import ./state { Photo, State }
+import ./yard { Instant }
 
 // Whether any of the day's visits has the animal in the yard then, by the times as written.
 pub spec fn was_in_yard(state: State, day: Str, animal: Str, at: Int) -> Bool {
@@ -79,17 +80,25 @@ pub spec fn offset_fits(state: State, day: Str, camera: Str, offset: Int) -> Boo
   }
 }
 
-// Whether some offset would fit the camera, if the day's margin were this one.
-pub spec fn would_fit(state: State, day: Str, camera: Str, margin: Int) -> Bool {
-  any offset: Int {
-    every id: Text {
-      if state.photos.row(id) is some(photo) and is_evidence(photo, camera) {
-        every animal in identified_as(photo) {
-          may_have_been_in_yard(state, day, margin, animal, photo.taken + offset)
-        }
+// Whether the offset would fit the camera, if the day's margin were this one.
+pub spec fn fits_with_margin(
+  state: State,
+  day: Str,
+  camera: Str,
+  margin: Int,
+  offset: Int,
+) -> Bool {
+  every id: Text {
+    if state.photos.row(id) is some(photo) and is_evidence(photo, camera) {
+      every animal in identified_as(photo) {
+        may_have_been_in_yard(state, day, margin, animal, photo.taken + offset)
       }
     }
   }
+}
+
+pub spec fn would_fit(state: State, day: Str, camera: Str, margin: Int) -> Bool {
+  any offset: Int { fits_with_margin(state, day, camera, margin, offset) }
 }
 
 // Whether the evidence is enough. Some offset fits and gives an animal, all that fit give the same
@@ -137,4 +146,66 @@ pub spec fn needs_review(state: State, day: Str) -> Bool {
 
 pub spec fn is_published(state: State, day: Str) -> Bool {
   state.days.row(day)?.is_published == true
+}
+
+// When a visit really began and ended. Claims take a Map of these, by the visit's id.
+pub data RealTimes { entered: Instant, left: Instant }
+
+// An open visit may really have ended at any time.
+pub spec fn is_within_margins(state: State, day: Str, truth: Map<Text, RealTimes>) -> Bool {
+  every id: Text {
+    if state.visits.row(id) is some(visit) and visit.day == day {
+      margin: Int = visit.stay.margin else margin_of(state, day)
+      truth.get(id) is some(real)
+        and -margin <= visit.stay.entered - real.entered <= margin
+        and -margin <= (visit.stay.left else real.left) - real.left <= margin
+    }
+  }
+}
+
+pub spec fn was_really_in_yard(
+  state: State,
+  day: Str,
+  truth: Map<Text, RealTimes>,
+  animal: Str,
+  at: Int,
+) -> Bool {
+  any id: Text {
+    state.visits.row(id) is some(visit)
+      and visit.day == day
+      and visit.stay.animal == animal
+      and truth.get(id) is some(real)
+      and real.entered <= at < real.left
+  }
+}
+
+// Whether each logged time is within its margin of the truth, and the camera's identifications are
+// true, if this is its real offset.
+pub spec fn is_truthful(
+  state: State,
+  day: Str,
+  camera: Str,
+  truth: Map<Text, RealTimes>,
+  offset: Int,
+) -> Bool {
+  is_within_margins(state, day, truth) and every id: Text {
+    if state.photos.row(id) is some(photo) and is_evidence(photo, camera) {
+      every animal in identified_as(photo) {
+        was_really_in_yard(state, day, truth, animal, photo.taken + offset)
+      }
+    }
+  }
+}
+
+// With no margins, the terms above mean just what the times as written say.
+pub proof fn no_margin_is_exact(state: State, day: Str) {
+  require margin_of(state, day) == 0
+  require every id: Text {
+    if state.visits.row(id) is some(visit) and visit.day == day { (visit.stay.margin else 0) == 0 }
+  }
+
+  claim every at: Int { not was_near_changeover(state, day, at) }
+  claim every animal: Text, at: Int {
+    may_have_been_in_yard(state, day, 0, animal, at) == was_in_yard(state, day, animal, at)
+  }
 }

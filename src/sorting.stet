@@ -4,7 +4,9 @@ import ./calibration { Sighting, fits_all }
 import ./facts
 import ./state { Photo, State }
 import ./verdicts { Doubt, Evidence }
-import ./yard { DayLog, Yard, is_in_yard, is_near_changeover, is_unfinished, may_be_in_yard }
+import ./yard {
+  DayLog, Margin, Yard, is_in_yard, is_near_changeover, is_unfinished, may_be_in_yard,
+}
 
 pub type Status = identified | reviewed | automatic | doubtful
 pub Status is Json
@@ -87,6 +89,25 @@ pub proof fn matches_the_store(evidence: Evidence, state: State, day: Str, camer
   claim every offset: Int {
     fits_all(evidence.yard.log, evidence.sightings, offset)
       == facts.offset_fits(state, day, camera, offset)
+  }
+}
+
+pub proof fn matches_at_any_margin(
+  evidence: Evidence,
+  state: State,
+  day: Str,
+  camera: Str,
+  margin: Margin,
+) {
+  require is_evidence_of(evidence, state, day, camera)
+
+  claim calibration.is_enough(margin, evidence.yard.log.stays, evidence.sightings)
+    == facts.would_fit(state, day, camera, margin)
+
+  matches_the_store(evidence, state, day, camera)
+  prove every offset: Int {
+    fits_all(DayLog { stays: evidence.yard.log.stays, margin }, evidence.sightings, offset)
+      == facts.fits_with_margin(state, day, camera, margin, offset)
   }
 }
 
@@ -189,5 +210,36 @@ pub proof fn never_the_wrong_animal(sorter: Sorter, photo: Photo, real_offset: I
       assignment.animals.has(animal)
         == facts.was_in_yard(sorter.state, photo.day, animal, photo.taken + real_offset)
     }
+  }
+}
+
+// The same if the log is only true to within its margins.
+pub proof fn a_rough_log_does_no_harm(
+  sorter: Sorter,
+  photo: Photo,
+  truth: Map<Text, facts.RealTimes>,
+  real_offset: Int,
+) {
+  require photo.day == sorter.day
+  require facts.is_truthful(sorter.state, photo.day, photo.camera, truth, real_offset)
+
+  claim if sorter.assign(photo) returns assignment and assignment.status is :automatic {
+    every animal: Text {
+      assignment.animals.has(animal) == facts.was_really_in_yard(
+        sorter.state,
+        photo.day,
+        truth,
+        animal,
+        photo.taken + real_offset,
+      )
+    }
+  }
+
+  claim if sorter.assign(photo) returns assignment { assignment.doubt is not some(:contradiction) }
+
+  prove facts.offset_fits(sorter.state, photo.day, photo.camera, real_offset)
+
+  if sorter.by_camera.get(photo.camera) is some(evidence) {
+    matches_the_store(evidence, sorter.state, photo.day, photo.camera)
   }
 }
