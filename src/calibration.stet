@@ -80,6 +80,7 @@ pub fn margin_needed(stays: List<Stay>, sightings: [Sighting]) -> Margin? {
 
   var low: Margin = 0, high: Margin = max_margin
   while low < high {
+    // The least margin that's enough is always from `low` to `high`.
     invariant is_enough(high, stays, sightings)
     invariant every margin: Margin {
       if margin < low { not is_enough(margin, stays, sightings) }

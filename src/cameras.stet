@@ -101,6 +101,7 @@ spec fn is_true_report(report: CameraView, state: State, day: Str, camera: Str) 
       }
     :contradictory => every shown in report.conflict { is_identification(shown, state, camera) }
       and is_conflict(report.conflict, state, day)
+      and every offset: Int { not facts.offset_fits(state, day, camera, offset) }
       and (report.conflict.size <= 2 or not has_conflicting_pair(state, day, camera))
   }
 }

@@ -84,6 +84,8 @@ fn set_published(edit state: State, tx: Tx, id: Str, is_published: Bool) -> Resp
   var day = error.found(state.days.get(id))
   day.is_published = is_published
   state.days.put(id, day)
+
+  // So the pictures are sorted just as they were for the check before publishing.
   prove every other: Text {
     facts.margin_of(state, other) == facts.margin_of(old state, other)
   }

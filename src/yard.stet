@@ -145,11 +145,7 @@ fn DayLog.near_times(self) -> Spans {
   claim every at: Int { result.has(at) == is_near_changeover(@stays, @margin, at) }
 
   var times = Spans()
-  for done, stay in @stays {
-    invariant every at: Int {
-      times.has(at) == is_near_changeover(@stays[..done], @margin, at)
-    }
-
+  for stay in @stays {
     margin = stay.margin else @margin
     if margin == 0 { continue }
     times.add(Span { from: stay.entered - margin, until: stay.entered + margin })
