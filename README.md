@@ -3,8 +3,8 @@
 An HTTP service that sorts a photo day's pictures by animal. Handlers log who is in the yard, and
 photographers upload files with their cameras' timestamps. A few pictures are identified by hand,
 which narrows down each camera's clock error. A picture is then assigned automatically if every
-offset that still fits gives the same animals. Staff review the rest and publish the day, and the
-adoption site downloads each animal's gallery.
+offset that still fits gives the same animals, allowing for how far off the log may be. Staff review
+the rest and publish the day, and the adoption site downloads each animal's gallery.
 
 ## Running it
 
@@ -69,6 +69,29 @@ api "$(api /animals/$rex/gallery | jq -r '.photos[0].url')" -o rex.jpg
 One identification settles little, since it could be from any moment of the visit. The most useful
 ones are the last picture of one animal and the first of the next.
 
+## Choosing a margin
+
+Handlers log a changeover late, or only to the minute. A margin says how far each logged time may be
+from the truth, either way, in whole milliseconds from 0 to 600000. A day's starts at 0, which takes the
+log as exact. Ask the handlers how far off they could have been at worst, and set at least that. For
+times that are written to the minute, and up to half a minute late:
+
+    api /days/$day/margin -X PUT --json '{"margin_ms":90000}'
+    api /days/$day | jq .photos.doubtful
+
+**A wider margin leaves more to review,** since more offsets fit, and a picture is doubtful if any of
+them puts it near a logged time. Say that visits last ten minutes, and two pictures from the very ends
+of one are identified. At 30 s, some seven minutes of each visit are sorted automatically, and at 90 s
+only one. So if just one visit was filled in from memory, send a wide `margin_ms` with that visit, and
+leave the day's narrow. A visit's own margin replaces the day's, whether it's larger or smaller. Send it
+with each correction too, or the visit goes back to following the day's.
+
+A contradictory clock's `margin_needed_ms` helps to tell a rough log from a wrong identification. Ten
+seconds suggests a late handler, and eight minutes a wrong identification. **It's only a floor.** The
+log may be further off than that, and with the margin set to it, pictures can then go to the wrong animal.
+
+A new margin takes effect at once, in a published day too, and changes nobody's choice.
+
 ## Routes
 
 The roles are `site`, `volunteer`, `staff`, `admin` and `owner`, and each may do what those before it
@@ -85,7 +108,8 @@ may.
 | `POST /animals`, `PUT /animals/:id` | staff | `{name}` |
 | `POST /days` | staff | `{name}` |
 | `GET /days`, `GET /days/:id` | volunteer | The list is paged. One day has a count for each status |
-| `GET /days/:id/visits`, `POST /days/:id/visits` | volunteer | `{animal, entered_at, left_at}`, in RFC 3339. `left_at` may come later |
+| `PUT /days/:id/margin` | staff | `{margin_ms}`. Returns the day, which shows its `margin_ms` wherever it appears |
+| `GET /days/:id/visits`, `POST /days/:id/visits` | volunteer | `{animal, entered_at, left_at, margin_ms}`, with times in RFC 3339. `left_at` may come later, and `margin_ms` is optional |
 | `PUT /visits/:id`, `DELETE /visits/:id` | volunteer | The same, to close or correct a visit |
 | `POST /days/:id/cameras` | volunteer | `{name}` |
 | `GET /days/:id/cameras`, `GET /cameras/:id` | volunteer | The clock's report |
@@ -105,10 +129,16 @@ A paged list takes `limit`, and `from`, which is the previous page's `next`. A p
 
 **A clock's report** has `clock`, which is `unknown`, `narrowed` or `contradictory`. If it's narrowed,
 `offsets` has the ranges of milliseconds that can be added to the camera's time to get the handlers'.
-If it's contradictory, `conflict` has the identifications that can't all be right.
+If it's contradictory, `conflict` has the identifications that can't all be right, and
+`margin_needed_ms` is the least margin for the day at which some offset would fit, with the visits' own
+margins left as they are. That field is absent if no margin up to 600000 would do.
+
+An offset fits an identification if each of its animals may have been in the yard then: during its visit
+as written, or near either of its times. A moment is *near* a logged time from the margin before it,
+included, to the margin after it, not included.
 
 **A picture's `status`** is `identified`, `reviewed`, `automatic` or `doubtful`. A doubtful one has the
-`candidates` who may have been in the yard, and a `doubt`:
+`candidates` who may have been in the yard, and a `doubt`. It's judged first by the times as written:
 
 | `doubt` | Why |
 |-|-|
@@ -117,6 +147,7 @@ If it's contradictory, `conflict` has the identifications that can't all be righ
 | `open_visit` | It may be from after an animal entered whose leaving isn't logged |
 | `ambiguous` | Two offsets that fit give different animals |
 | `empty_yard` | Every offset that fits gives nobody |
+| `near_changeover` | It would be automatic or `empty_yard`, but an offset that fits puts it near a logged time of its day |
 
 **A picture's identification is kept apart from its review.** The review alone decides which galleries
 get the picture, and gives it its `status`, `animals` and `chosen_by`. A review with no animals leaves
@@ -138,8 +169,10 @@ the wrong picture with its real animals, identify it again or withdraw its choic
 - **The uploader sends the timestamp.** The service doesn't read it from the file, or check it.
 - **A camera has one offset for the day.** If its clock is set midway, add it as a second camera.
   Otherwise its pictures can go to the wrong animal with no warning.
-- **The log's times are taken as exact.** A changeover that's logged 40 s early can send pictures near
-  other changeovers to the wrong animal.
+- **The log is trusted to within its margins.** A changeover that's logged 40 s early, with a margin of
+  30 s, can send pictures near it or near other changeovers to the wrong animal, with no warning.
+- **Identifications narrow the clock alone,** and never a logged time. So a picture near a changeover
+  stays doubtful even if those on both sides of it are identified.
 - **Files go to the site as uploaded,** with any location in them, which could be a foster home's. Strip
   that before you upload.
 - **A log can be crowded on purpose.** Many overlapping visits can make that day's lists, reports and
@@ -159,16 +192,23 @@ of src/facts.stet, which reads the rows themselves. Their proofs trust the libra
 Proved, for any stored data:
 - (1, 3) A picture is assigned automatically only if some offset fits all of its own camera's stored
   identifications, reviewed or not, and every one that fits gives exactly those animals in its own
-  day's whole log. So if the log and the identifications are true, and the clock's error is constant,
-  an automatic picture goes to just the animals that were in the yard.
+  day's whole log, and none puts it near a logged time.
+- (10) If every logged time is within its margin of the truth, and a camera's identifications are true
+  and its error is constant, its report never says `contradictory`, and its automatic pictures go to
+  exactly the animals that were really in the yard.
+- (11) If all of a day's margins are 0, no moment is near a logged time, and an animal may have been in
+  the yard just when the log says it was.
 - (8) Saving a review with no animals, or with all those the picture was identified as, changes
-  neither which offsets fit any clock, nor any other picture's animals or whether it's doubtful.
-- A picture is doubtful only if nobody has chosen for it and one of the five reasons above holds.
+  neither which offsets fit any clock, at any margin, nor any other picture's animals or whether it's
+  doubtful.
+- A picture is doubtful only if nobody has chosen for it and one of the six reasons above holds.
 - (3) A person's choice decides a picture's animals, whatever the log says.
 - (2) A clock's report says `contradictory` exactly when no offset fits. It then names stored
   identifications of that camera which really do conflict, and without any one of them the rest of
   those named agree. If any two conflict, it names no more than two. A `narrowed` report's ranges
   have just the offsets that fit, of those that a clock can have. Both GET routes return that report.
+- `margin_needed_ms` is the least margin for the day at which some offset would fit. It's absent just
+  when no margin up to 600000 would do, or the clock isn't contradictory.
 - (4) A gallery lists exactly the pictures from published days that are that animal's, by a person's
   choice or with certainty. A download sends only the file of such a picture, and the one asked for.
   Apart from uploading and `GET /photos/:id/file`, no other route can reach the files.
@@ -186,7 +226,7 @@ each change:
   otherwise it leaves just the animals that both name.
 - (9) No request gives the role `owner`. An account is removed only with a staff caller's permission,
   which the library checks against their roles.
-- (3) Correcting the log never changes a person's choice.
+- (3) Correcting the log, or changing a day's or a visit's margin, never changes a person's choice.
 - (5) Only staff can overrule someone else's choice, publish a day, or change one that's published.
 - (6) A picture's file, day, camera and timestamp never change. Only staff can remove one, and not in a
   change that also edits an animal, a day, a visit, a camera or another picture.
@@ -197,7 +237,7 @@ Only tested:
 - Signing in, each route's role, reading and writing timestamps, a gallery's links, and the JSON.
 - (9) That only a higher role removes an account, and that it loses its access at once.
 - (8) That a conflict names the same pictures after a review that confirms one or leaves it out.
-- That a route saves the visit or the choice that it was sent, and that visits don't overlap.
+- That a route saves the visit, the margin or the choice that it was sent, and that visits don't overlap.
 - Which pictures `GET /photos/:id` and a day's list pick out, the `chosen_by`, `doubt` and `candidates`
   that they show, a day's counts, the order of lists, and the report in the reply to an identification.
 - That an acknowledged upload survives crashes and disk faults.
@@ -206,8 +246,9 @@ Only tested:
 
 src/model.tests compares the running server with a plain model of a day, through random work.
 test/largest_day.py takes a day of 10,000 pictures through the built server, where sorting them all
-takes under 0.2 s. test/crowded_log.py tries a log that's made to be slow to sort, test/old_data.py
-opens data that an earlier build saved, and test/readme_day.py runs the commands above.
+takes under 0.2 s. test/rough_day.py checks as large a day against the truth, with a log that's seconds
+off. test/crowded_log.py tries a log that's made to be slow to sort, test/old_data.py opens data that an
+earlier build saved, and test/readme_day.py runs the commands under "A photo day".
 
 Checked at run time: the quotas in NOTES.md, that no route gives a day the same file twice, and that
 each picture in a day's list is from that day.
