@@ -148,7 +148,7 @@ fn Run.take_step(edit self, step: Step) {
   (visits, photos) = (@model.visits.size, @model.photos.size)
   match step {
     :log(pet, times) => {
-      reply = @day.log(@animal(pet), clock(10, times.entered), times.left())
+      reply = @day.log(@animal(pet), clock(10, times.entered), times.left(), times.margin_ms())
       if @model.has_room("", @animal(pet), times) {
         @model.visits.push(ModelVisit { id: created_id(reply), animal: @animal(pet), times })
       } else {
@@ -158,7 +158,7 @@ fn Run.take_step(edit self, step: Step) {
     :correct(pick, pet, times) => if visits > 0 {
       (id, animal) = (@model.visits[pick % visits].id, @animal(pet))
       has_room = @model.has_room(id, animal, times)
-      reply = @day.correct(id, animal, clock(10, times.entered), times.left())
+      reply = @day.correct(id, animal, clock(10, times.entered), times.left(), times.margin_ms())
       expect reply.status() == if has_room { 200 } else { 409 }
       if has_room {
         @model.visits[pick % visits] = ModelVisit { id, animal, times }
@@ -338,6 +338,10 @@ test "it agrees through every kind of step, and every reason for doubt" {
     :remove(1),
     :unlog(0),
   ])
+}
+
+test "it agrees that a visit's own margin of 0 keeps its animal from being a candidate" {
+  play([:log(:bo, Times { entered: 0, length: 1, margin: 0 }), :set_margin(1)])
 }
 
 test "it agrees through any two reviews of an identified picture" {
