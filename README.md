@@ -81,8 +81,8 @@ times that are written to the minute, and up to half a minute late:
 
 **A wider margin leaves more to review,** since more offsets fit, and a picture is doubtful if any of
 them puts it near a logged time. Say that visits last ten minutes, and two pictures from the very ends
-of one are identified. At 30 s, some seven minutes of each visit are sorted automatically, and at 90 s
-only one. So if just one visit was filled in from memory, send a wide `margin_ms` with that visit, and
+of one are identified. At 30 s, eight minutes of each visit are sorted automatically, and at 90 s
+only four. So if just one visit was filled in from memory, send a wide `margin_ms` with that visit, and
 leave the day's narrow. A visit's own margin replaces the day's, whether it's larger or smaller. Send it
 with each correction too, or the visit goes back to following the day's.
 
