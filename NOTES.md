@@ -25,6 +25,9 @@ None.
     its error is constant, it's never called contradictory, and its automatic pictures go to exactly
     the animals that were really in the yard.
 11. Where every margin is 0, pictures are sorted by the times as written alone.
+12. Leaving out a day's doubtful pictures never replaces an identification or a review, and never changes
+    a clock's report.
+13. All of such a request's reviews are saved, or none is.
 
 ## Other rules
 - A clock's report names a picture that's impossible by itself, else a conflicting pair whenever there
@@ -65,6 +68,11 @@ None.
   toward the camera's 200.
 - Withdrawing a picture's choice, or removing the picture, takes away both its identification and its
   review. Identifying it again replaces both. Once it's reviewed, only staff can do those.
+- Staff can leave out all of a day's pictures that have one of the doubts they name, published or not.
+  Each gets an ordinary review with no animals, as the caller's choice. At least one doubt is named.
+- Those pictures are picked by their doubts when the request is made, and saved afterward, so that no
+  writer waits for the sorting (rule 7). One that's identified, reviewed or removed in between is skipped,
+  and isn't counted. One whose doubt ends in between is still left out, and one that gains a doubt isn't.
 - A file is known by its bytes within a day. Sending it again returns the first picture with 200, or
   409 if the camera or the timestamp differs. To correct those, staff remove it first.
 - What staff change in a published day shows in the galleries at once, without publishing again.
