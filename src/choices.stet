@@ -9,12 +9,15 @@ import server/verbs { Verbs }
 import ./access { Volunteer }
 import ./cameras { CameraView }
 import ./facts
+import ./sorting { Sorter }
 import ./state { database, AnimalIds, Choice, State }
+import ./verdicts { Doubt }
 
 pub fn add_routes(edit router: http.Router<Text>) {
   router.write("PUT /photos/:id/identification", identify)
   router.write("PUT /photos/:id/review", review)
   router.write("DELETE /photos/:id/choice", withdraw)
+  router.write("POST /days/:id/leave-out", leave_out)
 }
 
 data ChoiceForm is Json { animals: AnimalIds }
@@ -97,5 +100,40 @@ fn withdraw(by: Volunteer, request: Request, id: Str) -> Response {
   database.write(request, by.caller, (state, tx) => {
     set_choice(edit state, tx, id, none)
     http.empty(204)
+  })
+}
+
+type Doubts = List<Doubt> where not it.is_empty(), "must name at least one doubt"
+
+data LeaveOutForm is Json { doubts: Doubts }
+data LeftOut is Json { left_out: Int }
+
+fn photos_with_doubts(state: State, day: Str, doubts: [Doubt]) -> List<Text> {
+  _ = error.found(state.days.get(day))
+  (sorter, named) = (Sorter(state, day), Set.of(doubts))
+  state.photos.all_with_key(it => it.day, day).to_list().filter_map(((id, photo)) => {
+    if named.has(try sorter.assign(photo).doubt) { copy id } else { none }
+  })
+}
+
+// Skips any picture that has a choice or is gone, and returns how many it reviewed.
+fn leave_out_unchosen(edit state: State, tx: Tx, ids: [Text]) -> Int {
+  var count = 0
+  for id in ids {
+    if state.photos.get(id) is some(photo) and photo.choice is none {
+      save_review(edit state, tx, id, [])
+      count += 1
+    }
+  }
+
+  count
+}
+
+// The day is sorted before the change, so that other writers don't wait for that. One of them may
+// therefore choose for a picture, or remove it, after it's picked.
+fn leave_out(caller: Staff<Text>, request: Request, id: Str, form: LeaveOutForm) -> Response {
+  picked = database.read(request, state => photos_with_doubts(state, id, form.doubts))
+  database.write(request, caller, (state, tx) => {
+    http.json_of(200, LeftOut { left_out: leave_out_unchosen(edit state, tx, picked) })
   })
 }

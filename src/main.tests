@@ -26,6 +26,8 @@ fn set_up(name: Str) -> Customer {
     (created_id(day.upload(camera, "15:00")), created_id(day.upload(camera, "15:05")))
   expect day.identify(first, [day.rex]).status() == 200
   expect day.review(second, [day.bo]).status() == 204
+  _ = created_id(day.upload(camera, "16:00"))
+  expect day.leave_out(["empty_yard"]) == 1
   expect day.publish().status() == 200
   expect site.get("/animals/{day.rex}/gallery/{first}").status() == 200
   expect staff.delete("/days/{day.id}/publication").status() == 200
@@ -42,6 +44,7 @@ fn set_up(name: Str) -> Customer {
       (volunteer, "/accounts/*"),
       (volunteer, "POST PUT /animals/*"),
       (volunteer, "POST /days"),
+      (volunteer, "/days/:id/leave-out"),
       (volunteer, "/days/:id/margin"),
       (volunteer, "/days/:id/publication"),
       (volunteer, "/photos/:id/review"),

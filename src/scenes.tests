@@ -81,6 +81,15 @@ pub fn PhotoDay.review(self, photo: Str, animals: List<Text>) -> Reply {
   @staff.put("/photos/{photo}/review", animals_form(animals))
 }
 
+pub fn doubts_form(doubts: List<Text>) -> Text { json.object().put("doubts", doubts).finish() }
+
+// Returns how many pictures were left out.
+pub fn PhotoDay.leave_out(self, doubts: List<Text>) -> Int {
+  reply = @staff.post("/days/{@id}/leave-out", doubts_form(doubts))
+  expect reply.status() == 200
+  reply.int_at("left_out")
+}
+
 // Rex is in the yard from 10:00 to 10:10, and then Bo until 10:20. The camera's clock is five hours
 // fast, and two identifications pin that down to within two minutes.
 pub data Morning {

@@ -1,0 +1,146 @@
+// Leaving out a day's doubtful pictures in one request. At a margin of 30 s, the rough day's B, E
+// and G are automatic, C and H are near_changeover, F is ambiguous, and I is empty_yard.
+import server/scenarios { Reply, kill, start }
+import ./rough_day { RoughDay }
+import ./scenes {
+  PhotoDay, add_account, created_id, doubts_form, jpeg, log_in, named, person, with_server,
+}
+
+with scenarios
+
+const all_doubts: List<Text> = [
+  "no_evidence", "contradiction", "open_visit", "ambiguous", "empty_yard", "near_changeover",
+]
+
+// Adds a member of staff. Returns their account's id, and the day with them as its staff.
+fn PhotoDay.with_staff(self, name: Str) -> (Text, PhotoDay) {
+  account = created_id(add_account(@staff, name, "staff"))
+  (account, PhotoDay { ..self, staff: log_in(name) })
+}
+
+fn PhotoDay.progress(self) -> Reply { @staff.get("/days/{@id}") }
+
+fn RoughDay.chosen_by(self, letter: Str) -> Text {
+  @day.staff.get("/photos/{@photo(letter)}").text_at("chosen_by")
+}
+
+fn RoughDay.galleries(self) -> List<Text> {
+  [@day.rex, @day.bo, @cy].map(animal => @gallery(animal))
+}
+
+test "just the pictures with a doubt that's named are left out, as the caller's choice" {
+  with_server(() => {
+    scene = RoughDay.with_margin(30_000)
+    (sam, day) = scene.day.with_staff("sam")
+    expect day.leave_out(["near_changeover", "near_changeover"]) == 2
+    for (letter, taken) in [("C", "10:09:50"), ("H", "10:30:30")] {
+      expect scene.sorted_as(letter) == "reviewed" and scene.chosen_by(letter) == sam
+      expect day.volunteer.get("/photos/{scene.photo(letter)}/file").bytes() == jpeg(taken)
+    }
+
+    expect scene.sorted_as("F") == "doubtful ambiguous Bo Cy"
+    expect scene.sorted_as("I") == "doubtful empty_yard"
+    expect day.publish().status() == 409
+    expect day.leave_out(["near_changeover", "near_changeover"]) == 0
+  })
+}
+
+test "naming every doubt makes a day ready to publish, and leaves its clock as it was" {
+  with_server(() => {
+    scene = RoughDay.with_margin(30_000)
+    (day, report) = (scene.day, scene.report())
+    expect report.json_at("offsets") == `[{"min_ms":-30000,"max_ms":9999}]`
+    expect day.leave_out(all_doubts) == 4
+
+    tally = `{"identified":2,"reviewed":4,"automatic":3,"doubtful":0}`
+    expect day.progress().json_at("photos") == tally and scene.report().body == report.body
+    expect day.progress().json_at("is_published") == "false"
+    expect day.publish().status() == 200
+    expect scene.galleries() == ["ABD", "E", "G"]
+
+    kill()
+    start([])
+    expect day.progress().json_at("photos") == tally and scene.report().body == report.body
+    expect scene.galleries() == ["ABD", "E", "G"]
+  })
+}
+
+test "a picture that someone has rescued stays as they chose" {
+  with_server(() => {
+    scene = RoughDay.with_margin(30_000)
+    (sam, sams_day) = scene.day.with_staff("sam")
+    expect sams_day.review(scene.photo("C"), [scene.day.rex]).status() == 204
+    expect scene.day.leave_out(all_doubts) == 3
+    expect scene.sorted_as("C") == "reviewed Rex" and scene.chosen_by("C") == sam
+  })
+}
+
+test "a picture stays out when its doubt ends, until staff withdraw or replace the review" {
+  with_server(() => {
+    scene = RoughDay.with_margin(30_000)
+    (day, choice) = (scene.day, "/photos/{scene.photo("C")}/choice")
+    expect day.leave_out(all_doubts) == 4
+    day.set_margin(10_001)
+    expect scene.sorted_as("C") == "reviewed"
+    expect day.volunteer.delete(choice).status() == 403
+    expect day.staff.delete(choice).status() == 204
+    expect scene.sorted_as("C") == "automatic Rex"
+
+    expect day.review(scene.photo("F"), [day.bo]).status() == 204
+    expect scene.sorted_as("F") == "reviewed Bo"
+  })
+}
+
+test "a card with no identification is left out only if that's asked for, and only on that day" {
+  with_server(() => {
+    day = RoughDay.with_margin(30_000).day
+    nikon = day.add_camera("Nikon")
+    card = ["10:00", "10:01"].map(taken => created_id(day.upload(nikon, taken)))
+    other = PhotoDay { ..day, id: created_id(day.staff.post("/days", named("Summer"))) }
+    elsewhere = created_id(other.upload(other.add_camera("Canon"), "10:00"))
+
+    expect day.leave_out(["ambiguous", "near_changeover", "empty_yard"]) == 4
+    expect card.all(photo => day.sorted_as(photo) == "doubtful no_evidence")
+    expect day.leave_out(["no_evidence"]) == 2
+    expect card.all(photo => day.sorted_as(photo) == "reviewed")
+    expect other.sorted_as(elsewhere) == "doubtful no_evidence"
+  })
+}
+
+test "pictures can be left out of a published day, which stays published" {
+  with_server(() => {
+    scene = RoughDay.with_margin(30_000)
+    day = scene.day
+    expect day.leave_out(all_doubts) == 4
+    expect day.publish().status() == 200
+    day.set_margin(300_000)
+    expect day.leave_out(["near_changeover"]) == 3
+    expect ["B", "E", "G"].all(letter => scene.sorted_as(letter) == "reviewed")
+    expect day.progress().json_at("is_published") == "true"
+
+    day.set_margin(30_000)
+    expect scene.galleries() == ["AD", "", ""]
+  })
+}
+
+test "leaving out needs a list of real doubts, a member of staff and a day" {
+  with_server(() => {
+    day = RoughDay.with_margin(30_000).day
+    path = "/days/{day.id}/leave-out"
+    for bad in [
+      `{}`,
+      `{"doubts":null}`,
+      `{"doubts":"ambiguous"}`,
+      doubts_form([]),
+      doubts_form(["ambiguous", "automatic"]),
+    ] {
+      expect day.staff.post(path, bad).status() == 400
+    }
+
+    form = doubts_form(["ambiguous"])
+    expect day.volunteer.post(path, form).status() == 403
+    expect person("site", "site").post(path, form).status() == 403
+    expect day.staff.post("/days/none/leave-out", form).status() == 404
+    expect day.progress().int_at("photos.doubtful") == 4
+  })
+}
