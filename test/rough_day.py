@@ -63,6 +63,12 @@ def main():
 
         # A wider margin leaves more to review.
         assert automatic[0] > automatic[1] > automatic[2] == 0, automatic
+
+        # One request leaves all of that out, and changes no clock.
+        reports, doubts = call("GET", f"/days/{day}/cameras"), ["ambiguous", "near_changeover"]
+        reply = timed("leaving out", "POST", f"/days/{day}/leave-out", {"doubts": doubts})
+        assert reply == {"left_out": PHOTOS - len(by_hand)}
+        assert call("GET", f"/days/{day}/cameras") == reports
     finally:
         server.kill()
 
