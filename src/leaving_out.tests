@@ -1,5 +1,6 @@
 // Leaving out a day's doubtful pictures in one request. At a margin of 30 s, the rough day's B, E
 // and G are automatic, C and H are near_changeover, F is ambiguous, and I is empty_yard.
+import tasks
 import server/scenarios { Reply, kill, start }
 import ./rough_day { RoughDay }
 import ./scenes {
@@ -142,5 +143,71 @@ test "leaving out needs a list of real doubts, a member of staff and a day" {
     expect person("site", "site").post(path, form).status() == 403
     expect day.staff.post("/days/none/leave-out", form).status() == 404
     expect day.progress().int_at("photos.doubtful") == 4
+  })
+}
+
+test "a choice or a removal that races with leaving out is never undone" {
+  set_time_limit(120s)
+  with_server(() => {
+    scene = RoughDay.with_margin(30_000)
+    (day, removed) = (scene.day, "/photos/{scene.photo("I")}")
+    (_, statuses) = simulate(
+      only: [],
+      () => tasks.all(
+        () => day.leave_out(all_doubts),
+        () => tasks.map_index(3, i => match i {
+          0 => day.identify(scene.photo("C"), [day.rex]).status()
+          1 => day.review(scene.photo("F"), [day.bo]).status()
+          else => day.staff.delete(removed).status()
+        }),
+      ),
+    )
+
+    // A volunteer who comes second can't overrule the review.
+    expect statuses is [200 | 403, 204, 204]
+    expect scene.sorted_as("C") == if statuses[0] == 200 { "identified Rex" } else { "reviewed" }
+    expect scene.sorted_as("F") == "reviewed Bo"
+    expect scene.sorted_as("H") == "reviewed"
+    expect day.staff.get(removed).status() == 404
+  })
+}
+
+test "when two people leave pictures out at once, one of them reviews them all" {
+  set_time_limit(120s)
+  with_server(() => {
+    scene = RoughDay.with_margin(30_000)
+    staff = ["sam", "sue"].map(name => scene.day.with_staff(name))
+    counts = simulate(only: [], () => tasks.map_index(2, i => staff[i].1.leave_out(all_doubts)))
+
+    expect counts.sorted() == [0, 4]
+    (first, _) = staff[if counts[0] == 4 { 0 } else { 1 }]
+    expect ["C", "F", "H", "I"].all(letter => scene.chosen_by(letter) == first)
+  })
+}
+
+test "whatever fails, all of a request's reviews are saved, or none is" {
+  set_time_limit(120s)
+  with_server(() => {
+    day = RoughDay.with_margin(30_000).day
+    reply = simulate(() => day.staff.post("/days/{day.id}/leave-out", doubts_form(all_doubts)))
+
+    reviewed = day.progress().int_at("photos.reviewed")
+    expect reviewed == 4 or (reviewed == 0 and reply.end is not :status(200))
+    expect day.leave_out(all_doubts) == 4 - reviewed
+  })
+}
+
+test "a request that repeats its key gets the first count, and leaves no more out" {
+  with_server(() => {
+    scene = RoughDay.with_margin(30_000)
+    keyed = PhotoDay {
+      ..scene.day,
+      staff: scene.day.staff.with_header("idempotency-key", "the first request"),
+    }
+
+    expect keyed.leave_out(all_doubts) == 4
+    later = scene.upload("10:40:00")
+    expect keyed.leave_out(all_doubts) == 4
+    expect scene.describe(later) == "doubtful empty_yard"
   })
 }
