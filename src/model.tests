@@ -11,6 +11,7 @@ with scenarios
 type Pet = rex | bo
 type Pets = List<Pet> where it.size <= 2
 type Lens = canon | nikon
+type Reason = no_evidence | contradiction | open_visit | ambiguous | empty_yard | near_changeover
 
 // A position among the visits or the pictures, which wraps around.
 type Pick = Int where 0 <= it <= 7
@@ -26,6 +27,7 @@ type Step =
   | upload(Lens, Tick)
   | identify(Pick, Pet, Pet?)
   | review(Pick, Pets)
+  | leave_out(Reason, Reason?)
   | withdraw(Pick)
   | remove(Pick)
   | publish
@@ -184,6 +186,7 @@ fn Run.take_step(edit self, step: Step) {
       @model.replace_choice(pick % photos, identified_as: animals)
     }
     :review(pick, pets) => if photos > 0 { @review(pick % photos, @animals(pets)) }
+    :leave_out(reason, other) => @leave_out([reason.name, (other else reason).name])
     :withdraw(pick) => if photos > 0 {
       expect @day.staff.delete("/photos/{@model.photos[pick % photos].id}/choice").status() == 204
       @model.replace_choice(pick % photos, identified_as: [])
@@ -221,6 +224,20 @@ fn Run.review(edit self, at: Int, animals: List<Text>) {
   } else {
     @model.photos[at].identified_as.retain(animal => animals.has(animal))
   }
+}
+
+fn Run.leave_out(edit self, doubts: List<Text>) {
+  (before, reports) = (@model, @reports())
+  var count = 0
+  for edit photo in @model.photos {
+    if before.sort(photo).doubt is some(doubt) and doubts.has(doubt) {
+      photo.review = some([])
+      count += 1
+    }
+  }
+
+  expect @day.leave_out(doubts) == count
+  expect @reports() == reports
 }
 
 fn listed_ids(client: TestClient, path: Str) -> List<Text> {
@@ -354,4 +371,25 @@ test "it agrees through any two reviews of an identified picture" {
   }
 
   play(steps)
+}
+
+test "it agrees on leaving out the pictures with each doubt, beside those with others" {
+  set_time_limit(120s)
+  play([
+    :upload(:nikon, 1),
+    :upload(:canon, 12),
+    :leave_out(:empty_yard, none),
+    :identify(3, :rex, none),
+    :leave_out(:contradiction, none),
+    :withdraw(2),
+    :withdraw(3),
+    :upload(:canon, 4),
+    :set_margin(1),
+    :correct(1, :bo, Times { entered: 6, length: none }),
+    :leave_out(:near_changeover, none),
+    :leave_out(:open_visit, none),
+    :upload(:canon, 0),
+    :leave_out(:ambiguous, none),
+    :leave_out(:no_evidence, none),
+  ])
 }
