@@ -53,7 +53,8 @@ None.
   with the visits' own left as they are, unless none up to 600,000 would do.
 - Files go to the site as they were uploaded, with any location in them.
 - There's no limit on one animal's visits, or on a clock's ranges, but the day's quotas. A log that's
-  crowded on purpose may make its own day's lists, reports and publishing fail until visits are removed.
+  crowded on purpose may make its own day's lists, reports, leaving out and publishing fail until visits
+  are removed.
 - A visit includes the moment of entering, and not that of leaving. Times are kept to the millisecond.
 - One animal's visits on a day can't overlap as written, whatever their margins, so an open visit has to
   be closed before its next one.

@@ -57,10 +57,8 @@ for id in $(photos | jq -r 'select(.filename | test("000[13]")) | .id'); do
   api /photos/$id/identification -X PUT --json '{"animals":["'$rex'"]}'
 done
 
-# Review what's doubtful. Here each is simply left out.
-for id in $(photos | jq -r 'select(.status == "doubtful") | .id'); do
-  api /photos/$id/review -X PUT --json '{"animals":[]}'
-done
+# Once any that are worth keeping are reviewed, leave out the rest of the doubtful pictures.
+api /days/$day/leave-out --json '{"doubts":["ambiguous","near_changeover","empty_yard"]}'
 
 api /days/$day/publication -X PUT
 api "$(api /animals/$rex/gallery | jq -r '.photos[0].url')" -o rex.jpg
@@ -118,6 +116,7 @@ may.
 | `GET /photos/:id`, `GET /photos/:id/file` | volunteer | How it's sorted, and the picture itself |
 | `PUT /photos/:id/identification` | volunteer | `{animals}`, as evidence about the clock. Replaces any identification and review. Returns the clock's report |
 | `PUT /photos/:id/review` | staff | `{animals}`, which adds no evidence. An empty list leaves the picture out |
+| `POST /days/:id/leave-out` | staff | `{doubts}`, a list of one or more of the doubts below. Returns `{left_out}`, the number of pictures that it reviewed |
 | `DELETE /photos/:id/choice` | volunteer | Withdraws both its identification and its review |
 | `DELETE /photos/:id` | staff | |
 | `PUT /days/:id/publication`, `DELETE /days/:id/publication` | staff | 409 `needs_review` while a picture is doubtful |
@@ -156,6 +155,11 @@ review doesn't bring the others back. What's left is still evidence, and the pic
 `identified_as`. A picture with no identification doesn't have that field. So to end a conflict, review
 the wrong picture with its real animals, identify it again or withdraw its choice. Leaving it out won't.
 
+**`leave-out` reviews each of a day's pictures that has one of the `doubts`,** with no animals, as the
+caller's choice. Those are ordinary reviews, so each can be replaced or withdrawn, and the files stay. It
+works on a published day too, and doesn't publish or unpublish one. Take care with `no_evidence` and
+`contradiction`, which cover all of a camera's pictures that nobody has chosen for.
+
 ## Limits
 
 - **A contradiction needn't have a pair.** `conflict` may be one picture that's impossible by itself, as
@@ -166,6 +170,8 @@ the wrong picture with its real animals, identify it again or withdraw its choic
   leaves its neighbors as Rex's. If you doubt the clock, identify the picture instead.
 - **A day is published whole,** once none of its pictures is doubtful. One that becomes doubtful later
   leaves the galleries, and shows in the day's queue for review.
+- **`leave-out` goes by the doubts when it's asked.** A picture stays out even if its doubt then ends, as
+  when the log is corrected while the request runs. Bringing pictures back takes a request for each.
 - **The uploader sends the timestamp.** The service doesn't read it from the file, or check it.
 - **A camera has one offset for the day.** If its clock is set midway, add it as a second camera.
   Otherwise its pictures can go to the wrong animal with no warning.
@@ -175,9 +181,9 @@ the wrong picture with its real animals, identify it again or withdraw its choic
   stays doubtful even if those on both sides of it are identified.
 - **Files go to the site as uploaded,** with any location in them, which could be a foster home's. Strip
   that before you upload.
-- **A log can be crowded on purpose.** Many overlapping visits can make that day's lists, reports and
-  publishing fail until visits are removed, and each such request can take 256 MiB. NOTES.md has the
-  quotas, and there's no other limit on visits or on a clock's ranges.
+- **A log can be crowded on purpose.** Many overlapping visits can make that day's lists, reports,
+  `leave-out` and publishing fail until visits are removed, and each such request can take 256 MiB.
+  NOTES.md has the quotas, and there's no other limit on visits or on a clock's ranges.
 - **No owner is ever removed or demoted, even if the login is stolen.** Changing its password shuts a
   thief out, unless they change it first. A new `ADMIN_NAME` then adds a second owner, but the thief
   keeps the first, with all of its access.
