@@ -1,6 +1,7 @@
 // The spec's terms, for the claims about what's stored. They read the rows themselves, and use none
 // of the indexes or code that the claims judge.
 import ./state { Photo, State }
+import ./verdicts { Doubt }
 import ./yard { Instant }
 
 // Whether any of the day's visits has the animal in the yard then, by the times as written.
@@ -125,6 +126,33 @@ pub spec fn is_settled(state: State, photo: Photo) -> Bool {
 
 pub spec fn is_doubtful(state: State, photo: Photo) -> Bool {
   photo.choice is none and not is_settled(state, photo)
+}
+
+// Why the picture is doubtful, or none if it isn't.
+pub spec fn doubt_of(state: State, photo: Photo) -> Doubt? {
+  Photo { day, camera, taken, .. } = photo
+  some_offset_fits = any offset: Int { offset_fits(state, day, camera, offset) }
+  may_be_open = any offset: Int {
+    offset_fits(state, day, camera, offset) and was_visit_open(state, day, taken + offset)
+  }
+
+  offsets_disagree = any one: Int, other: Int, animal: Text {
+    offset_fits(state, day, camera, one)
+      and offset_fits(state, day, camera, other)
+      and was_in_yard(state, day, animal, taken + one)
+      and not was_in_yard(state, day, animal, taken + other)
+  }
+
+  may_be_near = any offset: Int {
+    offset_fits(state, day, camera, offset) and was_near_changeover(state, day, taken + offset)
+  }
+
+  if not is_doubtful(state, photo) { return none }
+  if not has_evidence(state, camera) { return :no_evidence }
+  if not some_offset_fits { return :contradiction }
+  if may_be_open { return :open_visit }
+  if offsets_disagree { return :ambiguous }
+  if may_be_near { :near_changeover } else { :empty_yard }
 }
 
 // A doubtful picture is nobody's.

@@ -32,6 +32,7 @@ data PhotoView is Json {
 // Whether it shows the picture as the stored log and choices have it.
 spec fn is_true_view(shown: PhotoView, state: State, photo: Photo) -> Bool {
   (shown.status is :doubtful) == facts.is_doubtful(state, photo)
+    and shown.doubt == facts.doubt_of(state, photo)
     and (shown.status is :identified | :reviewed) == (photo.choice is not none)
     and every animal: Text {
       shown.animals.has(animal) == facts.is_picture_of(state, photo, animal)

@@ -132,6 +132,18 @@ proof fn judges_the_store(evidence: Evidence, state: State, photo: Photo) {
   }
 }
 
+proof fn gives_the_right_doubt(evidence: Evidence, state: State, photo: Photo) {
+  require is_evidence_of(evidence, state, photo.day, photo.camera)
+  require photo.choice is none
+
+  claim if evidence.verdict(photo.taken) is :doubtful(doubt) {
+    facts.doubt_of(state, photo) == doubt
+  }
+
+  matches_the_store(evidence, state, photo.day, photo.camera)
+  judges_the_store(evidence, state, photo)
+}
+
 // The evidence for a day's cameras, which is gathered once to sort many pictures. Nothing else can
 // assign a picture, so none is judged by another camera's evidence or another day's log.
 pub type Sorter {
@@ -178,6 +190,7 @@ pub fn Sorter.assign(self, photo: Photo) -> Assignment {
 
   // The same, in terms of the stored rows alone.
   claim (result.status is :doubtful) == facts.is_doubtful(@state, photo)
+  claim result.doubt == facts.doubt_of(@state, photo)
   claim every animal: Text {
     result.animals.has(animal) == facts.is_picture_of(@state, photo, animal)
   }
@@ -193,6 +206,7 @@ pub fn Sorter.assign(self, photo: Photo) -> Assignment {
 
   evidence = @evidence(photo.camera)
   proof judges_the_store(evidence, @state, photo)
+  proof gives_the_right_doubt(evidence, @state, photo)
   match evidence.verdict(photo.taken) {
     :certain(animals) => Assignment { status: :automatic, animals }
     :doubtful(doubt) => Assignment { status: :doubtful, doubt }

@@ -72,6 +72,19 @@ pub fn Evidence.verdict(self, taken: Instant) -> Verdict {
   // No picture is sent for review without cause.
   claim if result is :doubtful(doubt) { @has_cause(doubt, taken) }
 
+  // If several have cause, it gets the first of them.
+  claim if result is :doubtful(doubt) {
+    if @has_cause(:no_evidence, taken) {
+      doubt is :no_evidence
+    } else if @has_cause(:contradiction, taken) {
+      doubt is :contradiction
+    } else if @has_cause(:open_visit, taken) {
+      doubt is :open_visit
+    } else if @has_cause(:ambiguous, taken) {
+      doubt is :ambiguous
+    }
+  }
+
   if @sightings.is_empty() { return :doubtful(:no_evidence) }
   if @offsets.first() is none { return :doubtful(:contradiction) }
   if @offsets.find_common(@yard.open_times, taken) is not none { return :doubtful(:open_visit) }
