@@ -183,7 +183,8 @@ works on a published day too, and doesn't publish or unpublish one. Take care wi
   that before you upload.
 - **A log can be crowded on purpose.** Many overlapping visits can make that day's lists, reports,
   `leave-out` and publishing fail until visits are removed, and each such request can take 256 MiB.
-  NOTES.md has the quotas, and there's no other limit on visits or on a clock's ranges.
+  NOTES.md has the quotas, and there's no other limit on visits or on a clock's ranges. A `leave-out`
+  that runs out of memory as it sorts gets 500 `unsure`, though it has saved nothing.
 - **No owner is ever removed or demoted, even if the login is stolen.** Changing its password shuts a
   thief out, unless they change it first. A new `ADMIN_NAME` then adds a second owner, but the thief
   keeps the first, with all of its access.
@@ -207,7 +208,14 @@ Proved, for any stored data:
 - (8) Saving a review with no animals, or with all those the picture was identified as, changes
   neither which offsets fit any clock, at any margin, nor any other picture's animals or whether it's
   doubtful.
-- A picture is doubtful only if nobody has chosen for it and one of the six reasons above holds.
+- A picture is doubtful only if nobody has chosen for it and one of the six reasons above holds. Its
+  `doubt` is the first in that table that applies, with `near_changeover` ahead of `empty_yard`.
+- `leave-out` picks exactly the day's pictures that have one of the doubts it was sent, as the day was
+  when it was read. So it picks none that was any animal's then, and none from a camera with no
+  identification, unless it's sent `no_evidence`.
+- (12) Its change gives a review with no animals, in the caller's name, to each of those that's still
+  there and still has no choice, and edits nothing else. So it replaces no identification or review,
+  doesn't publish or unpublish a day, and doesn't change which offsets fit any clock, at any margin.
 - (3) A person's choice decides a picture's animals, whatever the log says.
 - (2) A clock's report says `contradictory` exactly when no offset fits. It then names stored
   identifications of that camera which really do conflict, and without any one of them the rest of
@@ -242,10 +250,11 @@ The proofs end at the values that a handler gives the library, and don't cover a
 Only tested:
 - Signing in, each route's role, reading and writing timestamps, a gallery's links, and the JSON.
 - (9) That only a higher role removes an account, and that it loses its access at once.
-- (8) That a conflict names the same pictures after a review that confirms one or leaves it out.
+- (8, 12) That a conflict names the same pictures after a review that confirms one or leaves it out.
 - That a route saves the visit, the margin or the choice that it was sent, and that visits don't overlap.
-- Which pictures `GET /photos/:id` and a day's list pick out, the `chosen_by`, `doubt` and `candidates`
-  that they show, a day's counts, the order of lists, and the report in the reply to an identification.
+- Which pictures `GET /photos/:id` and a day's list pick out, the `chosen_by` and `candidates` that they
+  show, a day's counts, `left_out`, the order of lists, and the report in the reply to an identification.
+- (13) That a `leave-out` saves all of its reviews or none, through crashes and disk faults.
 - That an acknowledged upload survives crashes and disk faults.
 - That the site's replies don't show that an unpublished or a doubtful picture exists.
 - How long sorting takes.
@@ -253,7 +262,8 @@ Only tested:
 src/model.tests compares the running server with a plain model of a day, through random work.
 test/largest_day.py takes a day of 10,000 pictures through the built server, where sorting them all
 takes under 0.2 s. test/rough_day.py checks as large a day against the truth, with a log that's seconds
-off. test/crowded_log.py tries a log that's made to be slow to sort, test/old_data.py opens data that an
+off. test/largest_card.py leaves out 9,991 pictures in one request, which takes about 0.1 s.
+test/crowded_log.py tries a log that's made to be slow to sort, test/old_data.py opens data that an
 earlier build saved, and test/readme_day.py runs the commands under "A photo day".
 
 Checked at run time: the quotas in NOTES.md, that no route gives a day the same file twice, and that
