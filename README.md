@@ -193,69 +193,76 @@ works on a published day too, and doesn't publish or unpublish one. Take care wi
 
 ## What's proved, and what's tested
 
-The numbers are those of the rules in NOTES.md. The claims about stored data are written in the terms
-of src/facts.stet, which reads the rows themselves. Their proofs trust the library's store and indexes.
+The numbers are those of the rules in NOTES.md, and src/facts.stet defines the terms that the claims use.
+The proofs trust the server library, with its store and indexes. They don't promise that a request gets
+an answer: it may still panic, or run out of time or memory.
 
-Proved, for any stored data:
-- (1, 3) A picture is assigned automatically only if some offset fits all of its own camera's stored
-  identifications, reviewed or not, and every one that fits gives exactly those animals in its own
-  day's whole log, and none puts it near a logged time.
-- (10) If every logged time is within its margin of the truth, and a camera's identifications are true
-  and its error is constant, its report never says `contradictory`, and its automatic pictures go to
-  exactly the animals that were really in the yard.
-- (11) If all of a day's margins are 0, no moment is near a logged time, and an animal may have been in
-  the yard just when the log says it was.
-- (8) Saving a review with no animals, or with all those the picture was identified as, changes
-  neither which offsets fit any clock, at any margin, nor any other picture's animals or whether it's
-  doubtful.
-- A picture is doubtful only if nobody has chosen for it and one of the six reasons above holds. Its
-  `doubt` is the first in that table that applies, with `near_changeover` ahead of `empty_yard`.
-- `leave-out` picks exactly the day's pictures that have one of the doubts it was sent, as the day was
-  when it was read. So it picks none that was any animal's then, and none from a camera with no
-  identification, unless it's sent `no_evidence`.
-- (12) Its change gives a review with no animals, in the caller's name, to each of those that's still
-  there and still has no choice, and edits nothing else. So it replaces no identification or review,
-  doesn't publish or unpublish a day, and doesn't change which offsets fit any clock, at any margin.
+Proved about sorting, for any stored data:
+- (1, 3) A picture is assigned automatically only if some offset fits all of its camera's
+  identifications, reviewed or not. Every offset that fits gives exactly those animals in its day's log,
+  and none puts the picture near a logged time.
+- (10) Suppose that **every visit is in the log,** under the right animal, and each time is within its
+  margin of the truth. If a camera's identifications are true and its error is constant, it's never called
+  `contradictory`, and its automatic pictures go to exactly the animals that were really in the yard. With
+  a visit missing, they can go to the wrong animal with no warning.
+- (11) If all of a day's margins are 0, its pictures are sorted by the times as written alone.
 - (3) A person's choice decides a picture's animals, whatever the log says.
-- (2) A clock's report says `contradictory` exactly when no offset fits. It then names stored
-  identifications of that camera which really do conflict, and without any one of them the rest of
-  those named agree. If any two conflict, it names no more than two. A `narrowed` report's ranges
-  have just the offsets that fit, of those that a clock can have. Both GET routes return that report.
+- A picture is doubtful only if nobody has chosen for it and one of the six doubts above applies. It gets
+  the first of them in that table, except that `near_changeover` comes before `empty_yard`.
+- (2) A clock's report says `contradictory` exactly when no offset fits. It then names identifications
+  from that camera which really do conflict, and each is needed for the conflict. If any two conflict,
+  it names no more than two.
+- A `narrowed` report's ranges have just the offsets that fit, for any error that a clock can have.
 - `margin_needed_ms` is the least margin for the day at which some offset would fit. It's absent just
   when no margin up to 600000 would do, or the clock isn't contradictory.
-- (4) A gallery lists exactly the pictures from published days that are that animal's, by a person's
-  choice or with certainty. A download sends only the file of such a picture, and the one asked for.
-  Apart from uploading and `GET /photos/:id/file`, no other route can reach the files.
-- (7) Neither gallery route sorts an unpublished day.
-- (4) The check before publishing lets staff publish any day that has no doubtful picture.
-- (6) An upload's receipt names a picture that its change leaves in the store, with that file's hash,
-  camera and timestamp. A file that the day already has adds nothing, and is refused only if the
-  camera or the timestamp differs.
 
-Proved of every route, including any that's added later. All but the first four are checked again at
-each change:
-- (7) No change gathers the evidence to sort a day, apart from the check before publishing.
+Proved about the galleries:
+- (4) A gallery lists exactly the pictures from published days that are that animal's, by a person's
+  choice or automatically. A download sends only the file that was asked for, and only if it's one of those.
+- No other route can reach the files, apart from uploading and `GET /photos/:id/file`.
+- (7) Neither gallery route sorts an unpublished day.
+
+Proved about the steps that change a day. That a route takes its step, and changes nothing else, is only
+tested:
+- (6) An upload's receipt names a stored picture with that file's hash, camera and timestamp. Saving a
+  file that the day already has adds nothing, and is refused only if the camera or the timestamp differs.
+  A repeat can still be refused before that step, as a volunteer's is on a published day.
+- (8) A review with no animals, or with all those that the picture was identified as, doesn't change
+  which offsets fit any clock. Nor does it change another picture's animals, or whether that's doubtful.
+- `leave-out` picks exactly the day's pictures that have one of the named doubts when it reads the day.
+  So it picks none that was assigned to an animal then. It picks from a camera with no identification
+  only if `no_evidence` is named.
+- (12) It then reviews each of those with no animals, in the caller's name, unless the picture has been
+  removed or has a choice by now. That step edits nothing else. So it replaces no identification or
+  review, doesn't publish or unpublish a day, and doesn't change which offsets fit any clock.
+- (4) The check before publishing lets staff publish any day that has no doubtful picture.
+
+Proved of every route, including any that's added later:
 - (4) Nobody can publish a day while any of its pictures is doubtful.
+- (7) Only publishing sorts a day while other writers wait.
 - (8) A review never adds evidence. With no animals it leaves the identification as it was, and
   otherwise it leaves just the animals that both name.
-- (9) No request gives the role `owner`. An account is removed only with a staff caller's permission,
-  which the library checks against their roles.
+- (9) No request gives the role `owner`, and only staff can remove an account.
+
+Proved of every route, and checked again at each change:
 - (3) Correcting the log, or changing a day's or a visit's margin, never changes a person's choice.
 - (5) Only staff can overrule someone else's choice, publish a day, or change one that's published.
 - (6) A picture's file, day, camera and timestamp never change. Only staff can remove one, and not in a
   change that also edits an animal, a day, a visit, a camera or another picture.
 - (1) A picture's camera is one of its day's, and no camera is removed or moved to another day.
 
-The proofs end at the values that a handler gives the library, and don't cover a request that panics.
 Only tested:
 - Signing in, each route's role, reading and writing timestamps, a gallery's links, and the JSON.
 - (9) That only a higher role removes an account, and that it loses its access at once.
 - (8, 12) That a conflict names the same pictures after a review that confirms one or leaves it out.
-- That a route saves the visit, the margin or the choice that it was sent, and that visits don't overlap.
-- Which pictures `GET /photos/:id` and a day's list pick out, the `chosen_by` and `candidates` that they
-  show, a day's counts, `left_out`, the order of lists, and the report in the reply to an identification.
+- That a route saves the visit, the margin or the choice that it was sent, and that one animal's visits
+  don't overlap.
+- Which pictures `GET /photos/:id` and a day's list return, their `chosen_by` and `candidates`, and
+  whether a choice is shown as `identified` or `reviewed`.
+- A day's counts, `left_out`, the order of lists, and the report in the reply to an identification.
 - (13) That a `leave-out` saves all of its reviews or none, through crashes and disk faults.
-- That an acknowledged upload survives crashes and disk faults.
+- (6) That an acknowledged upload survives crashes, and disk faults as it's saved. A file that's damaged
+  on the disk later isn't mended by sending it again, though that gets 200. Remove the picture first.
 - That the site's replies don't show that an unpublished or a doubtful picture exists.
 - How long sorting takes.
 
