@@ -56,3 +56,68 @@ I saw each of these in the built server. README.md doesn't warn of the first fiv
 - Files of 64 MiB and a byte more, 1,100 accounts, and five shapes of day with 2,000 visits and 10,000
   pictures, whose counts, lists, `leave-out` and publishing each took under 0.7 s. A gallery over 100
   days of 900 pictures took 0.05 s.
+
+## 2027-01-07, of e89fca4
+
+A second review of the same code, which looked where the first didn't. I found no bug in the server, and
+one more in README.md's commands. The first review's bug is still there.
+
+### Bug: README.md's photo day silently skips a JPEG whose name doesn't end in `.JPG`
+- **Input:** the commands under "A photo day", as written. card/ has six different JPEGs: `IMG_0001.JPG`
+  to `IMG_0003.JPG`, `IMG_0004.jpg`, `IMG_0005.jpeg` and `IMG_0006.JPEG`. Phones and editors write such
+  names.
+- **Right answer:** six pictures, or a word about each that wasn't uploaded. README.md asks only for
+  "a folder card/ of JPEG files", and the server accepts such names.
+- **What happened:** the day had three pictures, and was published. No error was printed, and the
+  commands exited with 0.
+
+### For the owner to decide
+I saw each of these in the built server. Unless an item says otherwise, the log has Rex from 10:00 to
+10:10, Bo to 10:20 and Cy to 10:30, and the clock is right.
+1. **A card that's copied with plain `cp` can all go to one animal.** The copies get the time of copying,
+   which README.md's commands send as `taken_at`. With its own log, 900 pictures taken over half an hour
+   all had the same second. 898 were `automatic`, none was doubtful, and all were published as Rex's.
+   README.md does ask for the camera's times, but doesn't say how easily they're lost, or what follows.
+2. **A day can be published while a clock is `contradictory`, with the wrong picture in a gallery.** A
+   volunteer identified 10:00:10, 10:09:50 and Cy's picture from 10:25 as Rex. After a `leave-out` of
+   `contradiction`, publishing got 200, and Rex's gallery had Cy's picture. The day's counts showed 0
+   doubtful, and neither they nor the reply to publishing mention the conflict.
+3. **Leaving out a wrongly identified picture leaves its harm.** Two of Bo's pictures were identified as
+   Rex, and staff reviewed both with no animals. A third of Bo's was still published as Rex's. That's
+   rule 8, but README.md warns of it only where there's a conflict, and here there was none.
+4. **A mistyped exit puts an animal in every later picture.** With Rex's `left_at` in 2072, Bo's and Cy's
+   automatic pictures were published in his gallery too, with no warning. A missing exit is caught, as
+   `open_visit`, but a visit of 45 years isn't.
+5. **One correction of the log silently undoes another.** Staff moved an exit to 10:08 and gave the visit
+   a margin. A volunteer then corrected its entry from an older copy, which put back 10:10 and dropped the
+   margin. `If-Match` is ignored. A volunteer can also delete a visit that someone else logged.
+6. **Removing one identified picture can empty a published day's galleries.** Staff removed one of two,
+   and got a plain 204. The three galleries went from 3, 1 and 1 pictures to 1, 0 and 0.
+7. **README.md says to use a proxy, but not to set `STET_BEHIND_PROXY`.** Without that, all callers count
+   as one address. While a stranger guessed at the owner's password, four of the owner's six logins got
+   429. With it set, all nine got 200. I sent `X-Forwarded-For` myself, and ran no proxy.
+8. **README.md doesn't say when a token stops working,** which the adoption site needs to know. An
+   account's 21st session ends its least recently used, and the server's log says that each ends after 30
+   days. `PUT /me/password` ends the caller's own too, not just the "other" ones, and returns a new `token`.
+9. Each gallery sorts its days afresh. On a day of 2,000 animals and 10,000 pictures, one took 0.07 s, so
+   fetching them all in turn would take over two minutes. With 60 animals and 900 pictures, all 60 took
+   under 0.1 s.
+
+### What I tried, and found right
+- Ten stops by SIGKILL or SIGTERM under 24 uploaders. All 2,666 acknowledged files came back whole, and
+  none was left without a picture. Also a limit on file size in place of a full disk, 128 file
+  descriptors, and thirty 30 MiB uploads at once in 256 MiB of memory.
+- Starting with an older journal, with none, and without the files' folder. No file was deleted in the
+  five seconds that I waited after the first two, and putting back the newer journal, or the folder,
+  restored every picture.
+- A picture removed and uploaded again during its download, and 2,000 uploads of four files racing with
+  their removal. Publishing racing a volunteer's upload, deleted visit or withdrawal, 200 times. Two
+  volunteers racing for 260 pictures and the quota of 200, and 32 overlapping visits at once.
+- HEAD, `Range` and `If-None-Match` on a gallery's file, before and after unpublishing. PNG, WebP, HEIC,
+  empty, chunked, gzipped and partial uploads. One idempotency key for different files or identifications.
+- Visits with zones, a change to summer time, a leap second and the years 0 and 9999. Odd JSON for a
+  margin or a review, and ids and cursors of 31,000 bytes.
+- Paging through 900 pictures with three timestamps among them, while removing and reviewing each page.
+  10,000 days and 100,000 animals, paged after a restart. One more of either gets 507.
+- 200 callers at once on the galleries of the largest day, and publishing it under load. Four shapes of
+  day with 50 cameras and 10,000 identifications, some wrong, whose reports together took under 1 s.
