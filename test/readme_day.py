@@ -1,14 +1,65 @@
 #!/usr/bin/env python3
-"""Runs README.md's photo day as it's written, on a card that needs several pages to list."""
+"""Runs README.md's photo day as it's written, on several cards."""
 import os
 import shutil
 import subprocess
 import sys
+import tempfile
 from pathlib import Path
 
-from built_server import JPEG, call, log_in, start
+from built_server import JPEG, all_photos, call, log_in, start
 
-PHOTOS = 450
+README = (Path(__file__).parent.parent / "README.md").read_text()
+COMMANDS = README.split("```sh\n")[1].split("```")[0].replace(":8080", ":" + os.environ["PORT"])
+
+MIXED_NAMES = [
+    *("IMG_0001.JPG", "IMG_0002.JPG", "IMG_0003.JPG", "IMG_0004 (1).JPG"),
+    *("IMG_0005.jpg", "IMG_0006.jpeg", "a+b.JPG", "Rex&Bo.JPG"),
+]
+
+
+def new_card(names):
+    """Makes card/ in a new folder, with a different picture under each name, 30 s apart."""
+    card = Path(tempfile.mkdtemp(dir=".")) / "card"
+    card.mkdir()
+    for n, name in enumerate(names, 1):
+        (card / name).write_bytes(JPEG + str(n).encode())
+        os.utime(card / name, (10**9 + 30 * n,) * 2)
+    return card
+
+
+def run_commands(card):
+    """Returns the day that they made, and what they printed on standard error."""
+    run = subprocess.run(["sh", "-c", COMMANDS], cwd=card.parent, capture_output=True, timeout=120)
+    newest = call("GET", "/days")["days"][0]
+    return call("GET", f"/days/{newest['id']}"), os.fsdecode(run.stderr)
+
+
+def filenames(day):
+    return [photo["filename"] for photo in all_photos(day["id"])]
+
+
+def a_card_that_needs_several_pages():
+    card = new_card([f"IMG_{n:04}.JPG" for n in range(1, 451)])
+    day, _ = run_commands(card)
+    assert day["photos"] == {"identified": 2, "reviewed": 447, "automatic": 1, "doubtful": 0}, day
+    assert day["is_published"]
+    assert (card.parent / "rex.jpg").read_bytes() == JPEG + b"1"
+
+
+def a_card_with_mixed_names():
+    day, errors = run_commands(new_card(MIXED_NAMES))
+    assert filenames(day) == MIXED_NAMES, filenames(day)
+    assert day["is_published"] and not errors, errors
+
+
+def a_card_with_a_file_that_is_no_picture():
+    card = new_card(MIXED_NAMES)
+    (card / "IMG_0009.JPG").write_text("only text")
+    day, errors = run_commands(card)
+    assert "IMG_0009.JPG" in errors, errors
+    assert filenames(day) == MIXED_NAMES, filenames(day)
+    assert day["photos"]["reviewed"] == 0 and not day["is_published"], day
 
 
 def main():
@@ -16,23 +67,12 @@ def main():
         Path(os.environ["SKIP_FILE"]).write_text("README.md's example needs curl and jq")
         sys.exit(0)
 
-    Path("card").mkdir()
-    for n in range(1, PHOTOS + 1):
-        file = Path(f"card/IMG_{n:04}.JPG")
-        file.write_bytes(JPEG + str(n).encode())
-        os.utime(file, (10**9 + 30 * n,) * 2)
-
-    readme = (Path(__file__).parent.parent / "README.md").read_text()
-    example = readme.split("```sh\n")[1].split("```")[0].replace(":8080", ":" + os.environ["PORT"])
     server = start()
     try:
-        subprocess.run(["sh", "-c", example], stdout=subprocess.DEVNULL, timeout=120)
         log_in()
-        [day] = call("GET", "/days")["days"]
-        tally = call("GET", f"/days/{day['id']}")["photos"]
-        assert tally == {"identified": 2, "reviewed": PHOTOS - 3, "automatic": 1, "doubtful": 0}, tally
-        assert day["is_published"]
-        assert Path("rex.jpg").read_bytes() == JPEG + b"1"
+        a_card_that_needs_several_pages()
+        a_card_with_mixed_names()
+        a_card_with_a_file_that_is_no_picture()
     finally:
         server.kill()
 
