@@ -1,7 +1,9 @@
 #!/usr/bin/env python3
 """Runs README.md's photo day as it's written, on several cards."""
 import os
+import random
 import shutil
+import string
 import subprocess
 import sys
 import tempfile
@@ -62,6 +64,51 @@ def a_card_with_a_file_that_is_no_picture():
     assert day["photos"]["reviewed"] == 0 and not day["is_published"], day
 
 
+# Each of these makes an entry in card/ that can't be stored.
+UNSTORABLE = [
+    lambda path: path.write_text("only text"),
+    lambda path: path.touch(),
+    lambda path: path.write_bytes(JPEG + bytes(64 << 20)),
+    lambda path: path.write_bytes(JPEG + b"1"),  # The first picture, with another time.
+    lambda path: shutil.copytree(new_card(["IMG_0004.JPG"]), path),
+    lambda path: path.symlink_to("nowhere"),
+    os.mkfifo,
+]
+
+
+def drawn_names(rng, count):
+    """Returns names that aren't hidden, with whatever a shell, a URL or a pattern could misread."""
+    pieces = [*string.punctuation.replace("/", ""), *" \t\né犬", "%41", "\\n", "IMG_0001", "0003", ".JPG", ".png"]
+    names = ("".join(rng.choices(pieces, k=rng.randint(1, 6))) for _ in range(count))
+    return list(dict.fromkeys(name for name in names if name.strip() and not name.startswith(".")))
+
+
+def any_card(rng, unstorable):
+    """Each entry is stored under its own name, or else it's named and the day goes no further."""
+    drawn = drawn_names(rng, 40)
+    refused, pictures = drawn[: len(unstorable)], MIXED_NAMES[:3] + drawn[len(unstorable) :]
+    card = new_card(pictures)
+    (card / ".DS_Store").write_text("hidden")
+    for name, make in zip(refused, unstorable):
+        make(card / name)
+
+    day, errors = run_commands(card)
+    photos = list(all_photos(day["id"]))
+    stored = [(photo["filename"], call("GET", f"/photos/{photo['id']}/file")) for photo in photos]
+    assert stored == [(name, (card / name).read_bytes()) for name in pictures], (stored, pictures)
+    assert all(f"card/{name}\n" in errors for name in refused), (refused, errors)
+    if refused:
+        assert day["photos"]["reviewed"] == 0 and not day["is_published"], day
+    else:
+        assert day["is_published"] and not errors, errors
+        assert [photo["filename"] for photo in photos if "identified_as" in photo] == ["IMG_0001.JPG", "IMG_0003.JPG"]
+
+
+def an_empty_card():
+    day, errors = run_commands(new_card([]))
+    assert errors and not day["is_published"], day
+
+
 def main():
     if not (shutil.which("curl") and shutil.which("jq")):
         Path(os.environ["SKIP_FILE"]).write_text("README.md's example needs curl and jq")
@@ -73,6 +120,10 @@ def main():
         a_card_that_needs_several_pages()
         a_card_with_mixed_names()
         a_card_with_a_file_that_is_no_picture()
+        an_empty_card()
+        rng = random.Random(1)
+        for unstorable in [], [], [], UNSTORABLE, *([one] for one in UNSTORABLE):
+            any_card(rng, unstorable)
     finally:
         server.kill()
 
