@@ -24,8 +24,11 @@ new `ADMIN_NAME`, which no account has or was made from. Starting with an old na
 
 ## A photo day
 
-This needs curl, jq, and a folder card/ of JPEG files whose times are still the camera's. Say that
-IMG_0001.JPG and IMG_0003.JPG show Rex. IMG_0002.JPG is then assigned to him automatically.
+This needs curl 7.87 or later, jq, and a folder card/ of pictures whose times are still the camera's. Say
+that IMG_0001.JPG and IMG_0003.JPG show Rex. IMG_0002.JPG is then assigned to him automatically.
+
+The commands try everything in card/ that isn't hidden. They name on standard error whatever isn't
+stored, such as a video or a folder, and then neither leave out pictures nor publish.
 
 ```sh
 url=http://127.0.0.1:8080
@@ -38,11 +41,19 @@ camera=$(api /days/$day/cameras --json '{"name":"Canon"}' | jq -r .id)
 api /days/$day/visits --json '{"animal":"'$rex'",
   "entered_at":"2027-03-01T10:00:00Z","left_at":"2027-03-01T10:10:00Z"}'
 
-# Upload the card. If that's interrupted, run it again.
-for file in card/*.JPG; do
-  api "/cameras/$camera/photos?filename=${file##*/}&taken_at=$(date -ur "$file" +%FT%T)" \
-    --data-binary "@$file"
-done
+upload_card() {
+  failed=0
+  for file in card/*; do
+    [ -f "$file" ] && api /cameras/$camera/photos --fail-with-body --data-binary "@$file" \
+      --url-query "filename=${file#card/}" --url-query "taken_at=$(date -ur "$file" +%FT%T)" ||
+      { printf 'Not stored: %s\n' "$file" >&2; failed=1; }
+  done
+  return $failed
+}
+
+# If this is interrupted, or something isn't stored, run the commands again from here.
+all_stored=false
+upload_card && all_stored=true
 
 # Lists the day's pictures, a page at a time.
 photos() {
@@ -53,15 +64,17 @@ photos() {
   done
 }
 
-for id in $(photos | jq -r 'select(.filename | test("000[13]")) | .id'); do
+for id in $(photos | jq -r 'select(.filename | IN("IMG_0001.JPG", "IMG_0003.JPG")) | .id'); do
   api /photos/$id/identification -X PUT --json '{"animals":["'$rex'"]}'
 done
 
-# Once any that are worth keeping are reviewed, leave out the rest of the doubtful pictures.
-api /days/$day/leave-out --json '{"doubts":["ambiguous","near_changeover","empty_yard"]}'
+if [ "$all_stored" = true ]; then
+  # Once any that are worth keeping are reviewed, leave out the rest of the doubtful pictures.
+  api /days/$day/leave-out --json '{"doubts":["ambiguous","near_changeover","empty_yard"]}'
 
-api /days/$day/publication -X PUT
-api "$(api /animals/$rex/gallery | jq -r '.photos[0].url')" -o rex.jpg
+  api /days/$day/publication -X PUT
+  api "$(api /animals/$rex/gallery | jq -r '.photos[0].url')" -o rex.jpg
+fi
 ```
 
 One identification settles little, since it could be from any moment of the visit. The most useful
@@ -271,7 +284,8 @@ test/largest_day.py takes a day of 10,000 pictures through the built server, whe
 takes under 0.2 s. test/rough_day.py checks as large a day against the truth, with a log that's seconds
 off. test/largest_card.py leaves out 9,991 pictures in one request, which takes about 0.1 s.
 test/crowded_log.py tries a log that's made to be slow to sort, test/old_data.py opens data that an
-earlier build saved, and test/readme_day.py runs the commands under "A photo day".
+earlier build saved, and test/readme_day.py runs the commands under "A photo day", on cards with odd
+names and with files that can't be stored.
 
 Checked at run time: the quotas in NOTES.md, that no route gives a day the same file twice, and that
 each picture in a day's list is from that day.

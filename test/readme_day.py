@@ -55,11 +55,11 @@ def a_card_with_mixed_names():
     assert day["is_published"] and not errors, errors
 
 
-def a_card_with_a_file_that_is_no_picture():
+def a_card_with_a_refused_file(name, contents):
     card = new_card(MIXED_NAMES)
-    (card / "IMG_0009.JPG").write_text("only text")
+    (card / name).write_bytes(contents)
     day, errors = run_commands(card)
-    assert "IMG_0009.JPG" in errors, errors
+    assert name in errors, errors
     assert filenames(day) == MIXED_NAMES, filenames(day)
     assert day["photos"]["reviewed"] == 0 and not day["is_published"], day
 
@@ -69,7 +69,6 @@ UNSTORABLE = [
     lambda path: path.write_text("only text"),
     lambda path: path.touch(),
     lambda path: path.write_bytes(JPEG + bytes(64 << 20)),
-    lambda path: path.write_bytes(JPEG + b"1"),  # The first picture, with another time.
     lambda path: shutil.copytree(new_card(["IMG_0004.JPG"]), path),
     lambda path: path.symlink_to("nowhere"),
     os.mkfifo,
@@ -119,7 +118,8 @@ def main():
         log_in()
         a_card_that_needs_several_pages()
         a_card_with_mixed_names()
-        a_card_with_a_file_that_is_no_picture()
+        a_card_with_a_refused_file("IMG_0009.JPG", b"only text")
+        a_card_with_a_refused_file("the first picture with another time.JPG", JPEG + b"1")
         an_empty_card()
         rng = random.Random(1)
         for unstorable in [], [], [], UNSTORABLE, *([one] for one in UNSTORABLE):
