@@ -2,11 +2,13 @@
 """Runs README.md's photo day as it's written, on several cards."""
 import os
 import random
+import re
 import shutil
 import string
 import subprocess
 import sys
 import tempfile
+from datetime import datetime, timedelta, timezone
 from pathlib import Path
 
 from built_server import JPEG, all_photos, call, log_in, start
@@ -108,6 +110,24 @@ def an_empty_card():
     assert errors and not day["is_published"], day
 
 
+def a_card_that_is_copied_as_shown():
+    """Each picture is stored with its original's time, and not that of the copying."""
+    first = datetime.now(timezone.utc).replace(microsecond=0) - timedelta(days=365)
+    times = {f"IMG_{n + 1:04}.JPG": first + timedelta(seconds=2 * n) for n in range(900)}
+    original = new_card(times).resolve()
+    for name, taken in times.items():
+        os.utime(original / name, (taken.timestamp(),) * 2)
+
+    shown = re.search(r"^    (.*\bcp .*)$", README.split("```sh")[0], re.MULTILINE)
+    assert shown, "README.md doesn't show how to copy a card"
+    folder = Path(tempfile.mkdtemp(dir="."))
+    subprocess.run(["sh", "-c", shown[1].replace("/media/CARD/DCIM/100CANON", '"$0"'), original], cwd=folder, check=True)
+
+    day, _ = run_commands(folder / "card")
+    stored = {photo["filename"]: datetime.fromisoformat(photo["taken_at"] + "+00:00") for photo in all_photos(day["id"])}
+    assert stored == times
+
+
 def main():
     if not (shutil.which("curl") and shutil.which("jq")):
         Path(os.environ["SKIP_FILE"]).write_text("README.md's example needs curl and jq")
@@ -120,6 +140,7 @@ def main():
         a_card_with_mixed_names()
         a_card_with_a_refused_file("IMG_0009.JPG", b"only text")
         a_card_with_a_refused_file("the first picture with another time.JPG", JPEG + b"1")
+        a_card_that_is_copied_as_shown()
         an_empty_card()
         rng = random.Random(1)
         for unstorable in [], [], [], UNSTORABLE, *([one] for one in UNSTORABLE):
