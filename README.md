@@ -24,11 +24,22 @@ new `ADMIN_NAME`, which no account has or was made from. Starting with an old na
 
 ## A photo day
 
-This needs curl 7.87 or later, jq, and a folder card/ of pictures whose times are still the camera's. Say
-that IMG_0001.JPG and IMG_0003.JPG show Rex. IMG_0002.JPG is then assigned to him automatically.
+The commands below send each file's modification time as the camera's, so **copy the card in a way that
+keeps those times,** as `-p` does here. Put your card's folder of pictures in place of this one:
 
-The commands try everything in card/ that isn't hidden. They name on standard error whatever isn't
-stored, such as a video or a folder, and then neither leave out pictures nor publish.
+    mkdir card && cp -pR /media/CARD/DCIM/100CANON/. card
+
+**An ordinary `cp` loses them,** and so may a download or an editor. Every picture then has the time of
+copying, so they all seem to be from the same few seconds. The service can't tell, and the whole card can
+be published as one animal's, with nothing doubtful. As a check, identify a picture of the day's first
+animal and one of its last. If the times were lost, those should conflict, and the clock is then reported
+as `contradictory`. A stored picture's timestamp never changes, so leave that day unpublished, copy
+the card again, and start a new day.
+
+The commands need curl 7.87 or later, and jq. They try everything in card/ that isn't hidden. They name
+on standard error whatever isn't stored, such as a video or a folder, and then neither leave out pictures
+nor publish. Say that IMG_0001.JPG and IMG_0003.JPG show Rex. IMG_0002.JPG is then assigned to him
+automatically.
 
 ```sh
 url=http://127.0.0.1:8080
@@ -284,8 +295,8 @@ test/largest_day.py takes a day of 10,000 pictures through the built server, whe
 takes under 0.2 s. test/rough_day.py checks as large a day against the truth, with a log that's seconds
 off. test/largest_card.py leaves out 9,991 pictures in one request, which takes about 0.1 s.
 test/crowded_log.py tries a log that's made to be slow to sort, test/old_data.py opens data that an
-earlier build saved, and test/readme_day.py runs the commands under "A photo day", on cards with odd
-names and with files that can't be stored.
+earlier build saved, and test/readme_day.py runs the commands under "A photo day", on a card that's
+copied as shown there, and on cards with odd names and with files that can't be stored.
 
 Checked at run time: the quotas in NOTES.md, that no route gives a day the same file twice, and that
 each picture in a day's list is from that day.
