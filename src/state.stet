@@ -145,6 +145,15 @@ pub State is saved_state.Stored {
     )
     proved require kept_choices
 
+    // A longer one that's already saved stays until it's corrected, so this isn't part of Stay.
+    all_short = visits.all_changes(before.visits, (_, _, now) => {
+      stay = now?.stay else return true
+      (stay.left else stay.entered) - stay.entered < 12 * 60 * 60 * 1_000
+    })
+
+    kept_short = tx.keeps_rule("a visit that's closed lasts less than 12 hours", all_short)
+    proved require kept_short
+
     by_the_right_person = photos.all_changes(before.photos, (_, was, now) => {
       if was?.choice == now?.choice { return true }
       is_signed = now?.choice is none or now?.choice?.by == tx.user_id

@@ -76,6 +76,22 @@ test "changing a day's margin is a correction of the log" {
   })
 }
 
+test "nobody can save a closed visit of 12 hours or more" {
+  (id, length) = (each("0", "new"), each(43_199_999, 43_200_000))
+  broken = broken_rule("sam", :owner, state => {
+    state.visits.put(id, Visit {
+      day: "day",
+      stay: Stay { animal: "bo", entered: 5, left: 5 + length },
+    })
+  })
+
+  if length < 43_200_000 {
+    expect broken is none
+  } else {
+    expect broken == "a visit that's closed lasts less than 12 hours"
+  }
+}
+
 test "only staff can overrule someone else's choice, and nobody chooses in another's name" {
   rule = "only staff can overrule someone else's choice"
   expect is_allowed("ann", :volunteer, state => add_photo(edit state, 0, none))
