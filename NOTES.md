@@ -28,6 +28,8 @@ None.
 12. Leaving out a day's doubtful pictures never replaces an identification or a review, and never changes
     a clock's report.
 13. All of such a request's reviews are saved, or none is.
+14. No request adds or corrects a visit so that it's closed and lasts 12 hours or more, by its times as
+    written.
 
 ## Other rules
 - A clock's report names a picture that's impossible by itself, else a conflicting pair whenever there
@@ -59,6 +61,8 @@ None.
 - One animal's visits on a day can't overlap as written, whatever their margins, so an open visit has to
   be closed before its next one.
 - As evidence, an open visit lasts indefinitely.
+- A saved visit of 12 hours or more counts like any other. It can be deleted, or corrected to one that's
+  shorter or open.
 - An identification that contradicts others is still saved, and its picture keeps those animals.
 - The report in an identification's reply is made after it's saved, so a request that repeats an
   `idempotency-key` gets the report as it is by then. If the report fails, the choice is still saved.

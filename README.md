@@ -131,7 +131,7 @@ may.
 | `POST /days` | staff | `{name}` |
 | `GET /days`, `GET /days/:id` | volunteer | The list is paged. One day has a count for each status |
 | `PUT /days/:id/margin` | staff | `{margin_ms}`. Returns the day, which shows its `margin_ms` wherever it appears |
-| `GET /days/:id/visits`, `POST /days/:id/visits` | volunteer | `{animal, entered_at, left_at, margin_ms}`, with times in RFC 3339. `left_at` may come later, and `margin_ms` is optional |
+| `GET /days/:id/visits`, `POST /days/:id/visits` | volunteer | `{animal, entered_at, left_at, margin_ms}`, with times in RFC 3339. `left_at` may come later, and `margin_ms` is optional. 400 `long_visit` if it lasts 12 hours or more |
 | `PUT /visits/:id`, `DELETE /visits/:id` | volunteer | The same, to close or correct a visit |
 | `POST /days/:id/cameras` | volunteer | `{name}` |
 | `GET /days/:id/cameras`, `GET /cameras/:id` | volunteer | The clock's report |
@@ -201,6 +201,8 @@ works on a published day too, and doesn't publish or unpublish one. Take care wi
   Otherwise its pictures can go to the wrong animal with no warning.
 - **The log is trusted to within its margins.** A changeover that's logged 40 s early, with a margin of
   30 s, can send pictures near it or near other changeovers to the wrong animal, with no warning.
+- **Only a slip that makes a visit last 12 hours or more is caught.** With a smaller one, such as an exit
+  at 11:10 for 10:10, the animal gets all the automatic pictures in between, with no warning.
 - **Identifications narrow the clock alone,** and never a logged time. So a picture near a changeover
   stays doubtful even if those on both sides of it are identified.
 - **Files go to the site as uploaded,** with any location in them, which could be a foster home's. Strip
@@ -274,13 +276,14 @@ Proved of every route, and checked again at each change:
 - (6) A picture's file, day, camera and timestamp never change. Only staff can remove one, and not in a
   change that also edits an animal, a day, a visit, a camera or another picture.
 - (1) A picture's camera is one of its day's, and no camera is removed or moved to another day.
+- (14) No visit is added or corrected so that it's closed and lasts 12 hours or more.
 
 Only tested:
 - Signing in, each route's role, reading and writing timestamps, a gallery's links, and the JSON.
 - (9) That only a higher role removes an account, and that it loses its access at once.
 - (8, 12) That a conflict names the same pictures after a review that confirms one or leaves it out.
 - That a route saves the visit, the margin or the choice that it was sent, and that one animal's visits
-  don't overlap.
+  don't overlap. That a visit of just under 12 hours is accepted.
 - Which pictures `GET /photos/:id` and a day's list return, their `chosen_by` and `candidates`, and
   whether a choice is shown as `identified` or `reviewed`.
 - A day's counts, `left_out`, the order of lists, and the report in the reply to an identification.
@@ -294,9 +297,10 @@ src/model.tests compares the running server with a plain model of a day, through
 test/largest_day.py takes a day of 10,000 pictures through the built server, where sorting them all
 takes under 0.2 s. test/rough_day.py checks as large a day against the truth, with a log that's seconds
 off. test/largest_card.py leaves out 9,991 pictures in one request, which takes about 0.1 s.
-test/crowded_log.py tries a log that's made to be slow to sort, test/old_data.py opens data that an
-earlier build saved, and test/readme_day.py runs the commands under "A photo day", on a card that's
-copied as shown there, and on cards with odd names and with files that can't be stored.
+test/crowded_log.py tries a log that's made to be slow to sort, and test/old_data.py and
+test/old_long_visit.py open data that earlier builds saved. test/readme_day.py runs the commands under
+"A photo day", on a card that's copied as shown there, and on cards with odd names and with files that
+can't be stored.
 
 Checked at run time: the quotas in NOTES.md, that no route gives a day the same file twice, and that
 each picture in a day's list is from that day.

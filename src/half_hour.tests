@@ -24,7 +24,9 @@ pub fn HalfHour.new(minutes: [Int] = [1, 5, 9, 11, 15, 19, 25]) -> HalfHour {
   HalfHour { day, cy, camera, photos }
 }
 
-pub fn HalfHour.photo(self, minute: Int) -> Text { @photos.get(minute) else panic("it was uploaded") }
+pub fn HalfHour.photo(self, minute: Int) -> Text {
+  @photos.get(minute) else panic("it was uploaded")
+}
 
 pub fn HalfHour.identify(self, minute: Int, animals: List<Text>) {
   expect @day.identify(@photo(minute), animals).status() == 200

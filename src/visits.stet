@@ -50,8 +50,15 @@ fn VisitForm.stay(self) -> Stay {
   Stay { animal: @animal, entered, left, margin: @margin_ms }
 }
 
+// A visit this long is taken for a typo, which would put its animal in all the later pictures.
+const too_long = 12h
+
 fn check_fits_log(state: State, id: Str, visit: Visit) {
   state.check_animal(visit.stay.animal)
+  if visit.stay.left is some(left) and left - visit.stay.entered >= too_long.ms() {
+    fail error.bad_request("a visit must last less than 12 hours", code: "long_visit")
+  }
+
   for row in state.visits.all_with_key(it => it.day, visit.day) {
     if row.key() != id and row.value().stay.clashes_with(visit.stay) {
       fail error.conflict("that animal has another visit at that time", code: "overlapping_visit")
