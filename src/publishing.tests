@@ -1,0 +1,63 @@
+// Publishing a day on which a camera's identifications can't all be right.
+import server/scenarios
+import ./half_hour { HalfHour }
+import ./scenes { animals_form, created_id, with_server }
+
+with scenarios
+
+// Cy's picture is identified as Rex, and so are two of Rex's own.
+fn HalfHour.with_conflict() -> HalfHour {
+  scene = HalfHour([1, 5, 9, 15, 25])
+  for minute in [1, 9, 25] { scene.identify(minute, [scene.day.rex]) }
+  scene
+}
+
+fn HalfHour.expect_held_back_by(self, camera: Str) {
+  reply = @day.publish()
+  expect reply.status() == 409 and reply.text_at("error") == "contradictory_clock"
+  expect reply.text_at("message").contains(camera)
+}
+
+test "a contradictory clock holds a day back until the conflict is ended" {
+  with_server(() => {
+    scene = HalfHour.with_conflict()
+    day = scene.day
+    expect day.publish().text_at("error") == "needs_review"
+    expect day.leave_out(["contradiction"]) == 2
+    scene.expect_held_back_by("Canon")
+    expect scene.gallery(day.rex).is_empty()
+
+    scene.review(25, [scene.cy])
+    expect scene.clock() == "narrowed -60000 to 59999"
+    expect day.publish().status() == 200
+    expect scene.gallery(day.rex) == [1, 9] and scene.gallery(day.bo).is_empty()
+    expect scene.gallery(scene.cy) == [25]
+  })
+}
+
+test "or until each of its identified pictures is reviewed, and a published day stays so" {
+  with_server(() => {
+    scene = HalfHour.with_conflict()
+    day = scene.day
+    expect day.leave_out(["contradiction"]) == 2
+    of_bo = created_id(day.upload(day.add_camera("Nikon"), "10:15"))
+    expect day.identify(of_bo, [day.bo]).status() == 200
+    scene.review(25, [])
+    scene.review(1, [day.rex])
+    scene.expect_held_back_by("Canon")
+
+    scene.review(9, [day.rex])
+    expect scene.clock().starts_with("contradictory")
+    expect day.publish().status() == 200
+    expect scene.gallery(day.rex) == [1, 9]
+    bo_gallery = day.staff.get("/animals/{day.bo}/gallery")
+    expect bo_gallery.int_at("photos.size") == 1 and bo_gallery.text_at("photos.0.id") == of_bo
+
+    expect day.staff.put("/photos/{scene.photo(25)}/identification", animals_form([day.rex]))
+        .status()
+      == 200
+    scene.expect_held_back_by("Canon")
+    expect day.staff.get("/days/{day.id}").json_at("is_published") == "true"
+    expect scene.gallery(day.rex) == [1, 9, 25]
+  })
+}
