@@ -98,8 +98,20 @@ fn publish_if_reviewed(edit state: State, tx: Tx, id: Str) -> Response {
   claim succeeds
     == (access.is_staff(tx)
       and (old state).days.row(id) is not none
-      and not facts.needs_review(old state, id))
+      and not facts.needs_review(old state, id)
+      and not facts.has_dispute(old state, id))
   claim if succeeds { facts.is_published(state, id) }
+
+  // The harm that must never happen. No picture goes out on evidence that can't all be right, unless
+  // staff have looked at it.
+  claim if succeeds {
+    every photo_id: Text {
+      if (old state).photos.row(photo_id) is some(photo) and photo.day == id {
+        photo.choice?.kind is some(:review)
+          or any offset: Int { facts.offset_fits(old state, id, photo.camera, offset) }
+      }
+    }
+  }
 
   _ = error.found(state.days.get(id))
   if tally(state, id).doubtful > 0 {

@@ -172,6 +172,19 @@ pub spec fn needs_review(state: State, day: Str) -> Bool {
   }
 }
 
+// Whether no offset fits the picture's camera, and it would go to a gallery on an identification alone.
+pub spec fn is_disputed(state: State, photo: Photo) -> Bool {
+  photo.choice?.kind is some(:identification) and every offset: Int {
+    not offset_fits(state, photo.day, photo.camera, offset)
+  }
+}
+
+pub spec fn has_dispute(state: State, day: Str) -> Bool {
+  any id: Text {
+    state.photos.row(id) is some(photo) and photo.day == day and is_disputed(state, photo)
+  }
+}
+
 pub spec fn is_published(state: State, day: Str) -> Bool {
   state.days.row(day)?.is_published == true
 }

@@ -85,18 +85,24 @@ fn Model.candidates_at(self, at: Int) -> List<Text> {
   (@visits_at(at) + @visits_near(at)).map(visit => copy visit.animal)
 }
 
+fn Model.evidence(self, lens: Lens) -> List<ModelPhoto> {
+  @photos.filter(photo => not photo.identified_as.is_empty() and photo.lens == lens)
+}
+
+fn Model.offsets(self, lens: Lens) -> List<Int> {
+  evidence = @evidence(lens)
+  List.filled_by(81, i => i - 40).filter(offset => evidence.all(seen => {
+    seen.identified_as.all(animal => @candidates_at(seen.taken + offset).has(animal))
+  }))
+}
+
 fn Model.sort(self, photo: ModelPhoto) -> Sorted {
   if photo.review is some(animals) { return Sorted { status: "reviewed", animals } }
   if not photo.identified_as.is_empty() {
     return Sorted { status: "identified", animals: photo.identified_as }
   }
 
-  evidence =
-    @photos.filter(other => not other.identified_as.is_empty() and other.lens == photo.lens)
-  offsets = List.filled_by(81, i => i - 40).filter(offset => evidence.all(seen => {
-    seen.identified_as.all(animal => @candidates_at(seen.taken + offset).has(animal))
-  }))
-
+  (evidence, offsets) = (@evidence(photo.lens), @offsets(photo.lens))
   outcomes = offsets.map(offset => @animals_at(photo.taken + offset))
   doubt = if evidence.is_empty() {
     "no_evidence"
@@ -119,6 +125,14 @@ fn Model.sort(self, photo: ModelPhoto) -> Sorted {
   if evidence.is_empty() { return Sorted { status: "doubtful", doubt } }
   candidates = Set.of(offsets.flat_map(offset => @candidates_at(photo.taken + offset)))
   Sorted { status: "doubtful", doubt, candidates: candidates.keys().sorted() }
+}
+
+// The cameras that are contradictory and have an identified picture.
+fn Model.disputed_lenses(self) -> List<Lens> {
+  Lens.all.filter(lens => {
+    @offsets(lens).is_empty()
+      and @photos.any(photo => photo.lens == lens and @sort(photo).status == "identified")
+  })
 }
 
 fn Model.has_room(self, id: Str, animal: Str, times: Times) -> Bool {
@@ -194,11 +208,7 @@ fn Run.take_step(edit self, step: Step) {
     :remove(pick) => if photos > 0 {
       expect @day.staff.delete("/photos/{@model.photos.remove(pick % photos).id}").status() == 204
     }
-    :publish => {
-      is_ready = @model.photos.all(photo => @model.sort(photo).doubt is none)
-      expect @day.publish().status() == if is_ready { 200 } else { 409 }
-      if is_ready { @model.is_published = true }
-    }
+    :publish => @publish()
     :unpublish => {
       expect @day.staff.delete("/days/{@day.id}/publication").status() == 200
       @model.is_published = false
@@ -238,6 +248,19 @@ fn Run.leave_out(edit self, doubts: List<Text>) {
 
   expect @day.leave_out(doubts) == count
   expect @reports() == reports
+}
+
+fn Run.publish(edit self) {
+  (reply, disputed) = (@day.publish(), @model.disputed_lenses())
+  if @model.photos.any(photo => @model.sort(photo).doubt is not none) {
+    expect reply.status() == 409 and reply.text_at("error") == "needs_review"
+  } else if not disputed.is_empty() {
+    expect reply.status() == 409 and reply.text_at("error") == "contradictory_clock"
+    expect disputed.any(lens => reply.text_at("message").contains(@cameras[Int(lens)]))
+  } else {
+    expect reply.status() == 200
+    @model.is_published = true
+  }
 }
 
 fn listed_ids(client: TestClient, path: Str) -> List<Text> {
@@ -392,4 +415,19 @@ test "it agrees on leaving out the pictures with each doubt, beside those with o
     :leave_out(:ambiguous, none),
     :leave_out(:no_evidence, none),
   ])
+}
+
+test "it agrees on publishing with a contradictory clock, whichever of its pictures are reviewed" {
+  set_time_limit(120s)
+  var steps: List<Step> = [
+    :unpublish,
+    :identify(3, :rex, none),
+    :publish,
+    :leave_out(:contradiction, none),
+  ]
+  for pick in [0, 1, 3] { steps.append([:publish, :review(pick, [])]) }
+
+  // The second camera's one picture is impossible by itself, since Rex and Bo never met.
+  steps.append([:upload(:nikon, 1), :identify(4, :rex, :bo), :publish, :review(4, []), :publish])
+  play(steps)
 }
