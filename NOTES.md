@@ -30,6 +30,8 @@ None.
 13. All of such a request's reviews are saved, or none is.
 14. No request adds or corrects a visit so that it's closed and lasts 12 hours or more, by its times as
     written.
+15. Nobody can publish a day while a contradictory camera has an identified picture that staff haven't
+    reviewed.
 
 ## Other rules
 - A clock's report names a picture that's impossible by itself, else a conflicting pair whenever there
@@ -38,6 +40,8 @@ None.
   automatic assignment names every animal in the yard.
 - Staff publish a whole day. A picture that becomes doubtful later leaves the galleries, until it's
   reviewed or the evidence settles it.
+- A refusal to publish changes nothing, so a day that's already published stays so. If a day has both a
+  doubtful picture and a contradictory camera, the refusal is `needs_review`.
 - The uploader sends a picture's timestamp. The service doesn't read EXIF data.
 - A camera has one offset for the day. One whose clock is set midway is added as a second camera.
 - Each of a visit's times may be off by its margin, either way. That's the visit's own if it has one,

@@ -143,7 +143,7 @@ may.
 | `POST /days/:id/leave-out` | staff | `{doubts}`, a list of one or more of the doubts below. Returns `{left_out}`, the number of pictures that it reviewed |
 | `DELETE /photos/:id/choice` | volunteer | Withdraws both its identification and its review |
 | `DELETE /photos/:id` | staff | |
-| `PUT /days/:id/publication`, `DELETE /days/:id/publication` | staff | 409 `needs_review` while a picture is doubtful |
+| `PUT /days/:id/publication`, `DELETE /days/:id/publication` | staff | Publishing gets 409 `needs_review` while a picture is doubtful, and otherwise 409 `contradictory_clock` as below |
 | `GET /animals/:id/gallery` | site | Each picture's `url`, size and SHA-256 |
 | `GET /animals/:id/gallery/:photo_id` | site | The picture |
 
@@ -184,6 +184,10 @@ caller's choice. Those are ordinary reviews, so each can be replaced or withdraw
 works on a published day too, and doesn't publish or unpublish one. Take care with `no_evidence` and
 `contradiction`, which cover all of a camera's pictures that nobody has chosen for.
 
+**A contradictory camera holds its day back** while it has a picture whose status is `identified`.
+Publishing then gets 409 `contradictory_clock`, whose message has the name and id of one such camera. Either
+end the conflict, or review each of that camera's identified pictures.
+
 ## Limits
 
 - **A contradiction needn't have a pair.** `conflict` may be one picture that's impossible by itself, as
@@ -194,6 +198,8 @@ works on a published day too, and doesn't publish or unpublish one. Take care wi
   leaves its neighbors as Rex's. If you doubt the clock, identify the picture instead.
 - **A day is published whole,** once none of its pictures is doubtful. One that becomes doubtful later
   leaves the galleries, and shows in the day's queue for review.
+- **A contradiction doesn't unpublish a day.** If a camera becomes contradictory afterward, its identified
+  pictures stay in the galleries, right or wrong, even though publishing the day again is refused.
 - **`leave-out` goes by the doubts when it's asked.** A picture stays out even if its doubt then ends, as
   when the log is corrected while the request runs. Bringing pictures back takes a request for each.
 - **The uploader sends the timestamp.** The service doesn't read it from the file, or check it.
@@ -261,10 +267,12 @@ tested:
 - (12) It then reviews each of those with no animals, in the caller's name, unless the picture has been
   removed or has a choice by now. That step edits nothing else. So it replaces no identification or
   review, doesn't publish or unpublish a day, and doesn't change which offsets fit any clock.
-- (4) The check before publishing lets staff publish any day that has no doubtful picture.
+- (4, 15) The check before publishing lets staff publish a day exactly when it has no doubtful picture,
+  and no identified picture from a contradictory camera. That goes for publishing it again too.
 
 Proved of every route, including any that's added later:
-- (4) Nobody can publish a day while any of its pictures is doubtful.
+- (4, 15) Nobody can publish an unpublished day while any of its pictures is doubtful, or while a
+  contradictory camera has an identified picture that isn't reviewed.
 - (7) Only publishing sorts a day while other writers wait.
 - (8) A review never adds evidence. With no animals it leaves the identification as it was, and
   otherwise it leaves just the animals that both name.
@@ -286,6 +294,7 @@ Only tested:
   don't overlap. That a visit of just under 12 hours is accepted.
 - Which pictures `GET /photos/:id` and a day's list return, their `chosen_by` and `candidates`, and
   whether a choice is shown as `identified` or `reviewed`.
+- Which refusal publishing gives, and the camera in its message.
 - A day's counts, `left_out`, the order of lists, and the report in the reply to an identification.
 - (13) That a `leave-out` saves all of its reviews or none, through crashes and disk faults.
 - (6) That an acknowledged upload survives crashes, and disk faults as it's saved. A file that's damaged

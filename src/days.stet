@@ -47,12 +47,14 @@ fn list(_: Volunteer, request: Request, paging: Paging) -> DayList {
 data Tally { identified: Int, reviewed: Int, automatic: Int, doubtful: Int }
 data Progress is Json { id: Text, name: Text, is_published: Bool, margin_ms: Margin, photos: Tally }
 
-fn tally(state: State, id: Str) -> Tally {
-  claim (result.doubtful > 0) == facts.needs_review(state, id)
+fn tally(state: State, sorter: Sorter) -> Tally {
+  proved require identical(sorter.state, state)
+  claim (result.doubtful > 0) == facts.needs_review(state, sorter.day)
 
-  sorter = Sorter(state, id)
-  statuses =
-    state.photos.all_with_key(it => it.day, id).values().map(photo => sorter.assign(photo).status)
+  statuses = state.photos
+    .all_with_key(it => it.day, sorter.day)
+    .values()
+    .map(photo => sorter.assign(photo).status)
   Tally {
     identified: statuses.count(status => status is :identified),
     reviewed: statuses.count(status => status is :reviewed),
@@ -64,7 +66,7 @@ fn tally(state: State, id: Str) -> Tally {
 fn show(_: Volunteer, request: Request, id: Str) -> Progress {
   database.read(request, state => {
     Day { name, is_published, margin } = error.found(state.days.get(id))
-    Progress { id, name, is_published, margin_ms: margin, photos: tally(state, id) }
+    Progress { id, name, is_published, margin_ms: margin, photos: tally(state, Sorter(state, id)) }
   })
 }
 
@@ -93,6 +95,23 @@ fn set_published(edit state: State, tx: Tx, id: Str, is_published: Bool) -> Resp
   http.json_of(200, view(id, day))
 }
 
+// Returns the id of a camera that's contradictory and has an identified picture.
+fn disputed_camera(state: State, sorter: Sorter) -> Text? {
+  proved require identical(sorter.state, state)
+  claim (result is not none) == facts.has_dispute(state, sorter.day)
+  claim if result is some(camera) {
+    any id: Text {
+      state.photos.row(id) is some(photo)
+        and photo.day == sorter.day
+        and photo.camera == camera
+        and facts.is_disputed(state, photo)
+    }
+  }
+
+  photos = state.photos.all_with_key(it => it.day, sorter.day).values()
+  photos.first_where(photo => sorter.is_disputed(photo))?.camera
+}
+
 fn publish_if_reviewed(edit state: State, tx: Tx, id: Str) -> Response {
   // Nothing else holds a day back.
   claim succeeds
@@ -102,8 +121,8 @@ fn publish_if_reviewed(edit state: State, tx: Tx, id: Str) -> Response {
       and not facts.has_dispute(old state, id))
   claim if succeeds { facts.is_published(state, id) }
 
-  // The harm that must never happen. No picture goes out on evidence that can't all be right, unless
-  // staff have looked at it.
+  // The harm that must never happen. No picture goes out on evidence that can't all be right,
+  // unless staff have looked at it.
   claim if succeeds {
     every photo_id: Text {
       if (old state).photos.row(photo_id) is some(photo) and photo.day == id {
@@ -114,8 +133,18 @@ fn publish_if_reviewed(edit state: State, tx: Tx, id: Str) -> Response {
   }
 
   _ = error.found(state.days.get(id))
-  if tally(state, id).doubtful > 0 {
+  sorter = Sorter(state, id)
+  if tally(state, sorter).doubtful > 0 {
     fail error.conflict("review the doubtful pictures first", code: "needs_review")
+  }
+
+  if disputed_camera(state, sorter) is some(camera) {
+    name = state.cameras.get(camera)?.name else panic("no camera is removed")
+    fail error.with_sentence(
+      error.conflict(code: "contradictory_clock"),
+      `camera {camera} is contradictory: end its conflict, or review its identified pictures`,
+      [("camera", "{name} ({camera})")],
+    )
   }
 
   set_published(edit state, tx, id, true)

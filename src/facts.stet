@@ -172,11 +172,11 @@ pub spec fn needs_review(state: State, day: Str) -> Bool {
   }
 }
 
-// Whether no offset fits the picture's camera, and it would go to a gallery on an identification alone.
+// Whether no offset fits the picture's camera, and it would go to a gallery on an identification
+// alone.
 pub spec fn is_disputed(state: State, photo: Photo) -> Bool {
-  photo.choice?.kind is some(:identification) and every offset: Int {
-    not offset_fits(state, photo.day, photo.camera, offset)
-  }
+  photo.choice?.kind is some(:identification)
+    and every offset: Int { not offset_fits(state, photo.day, photo.camera, offset) }
 }
 
 pub spec fn has_dispute(state: State, day: Str) -> Bool {

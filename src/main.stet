@@ -1,5 +1,7 @@
 // Sorts a shelter's photo day by animal. NOTES.md lists the rules that must always hold.
 import cores
+import error
+import json
 import settings
 import system
 import server/attachments
@@ -64,6 +66,16 @@ fn sign_in(request: http.SignInRequest) -> auth.SignIn<Text> {
   members.identify_caller(request, database.members())
 }
 
+// An error's own message is logged, so it can't have a camera's name. That comes in a sentence.
+fn error_response(request: http.Request, failure: error.Error) -> http.Response {
+  if failure.client_code() != "contradictory_clock" { return http.coded_errors(request, failure) }
+  (sentence, values) = failure.sentence() else panic("that refusal names its camera")
+  var message = sentence
+  for (name, value) in values { message = message.replace("\{{name}}", value) }
+  body = json.object().put("error", failure.client_code()).put("message", message)
+  http.json(failure.status, body.finish())
+}
+
 pub fn main() {
   system.private_file_modes()  // so that this machine's other users can't read what it saves
   host = settings.host("HOST") else "127.0.0.1"
@@ -80,7 +92,7 @@ pub fn main() {
         port,
         http_config,
         sign_in,
-        http.coded_errors,
+        error_response,
         add_routes,
         store: database.upkeep(),
       )

@@ -1,7 +1,8 @@
 // Publishing a day on which a camera's identifications can't all be right.
+import tasks
 import server/scenarios
 import ./half_hour { HalfHour }
-import ./scenes { animals_form, created_id, with_server }
+import ./scenes { PhotoDay, animals_form, created_id, with_server }
 
 with scenarios
 
@@ -59,5 +60,45 @@ test "or until each of its identified pictures is reviewed, and a published day 
     scene.expect_held_back_by("Canon")
     expect day.staff.get("/days/{day.id}").json_at("is_published") == "true"
     expect scene.gallery(day.rex) == [1, 9, 25]
+  })
+}
+
+test "the refusal names the camera that's at fault, exactly as it was named" {
+  with_server(() => {
+    scene = HalfHour([1, 9])
+    for minute in [1, 9] { scene.identify(minute, [scene.day.rex]) }
+    (day, name) = (scene.day, `Zoë's "spare" {camera}` + "!".repeat(232))
+    photo = created_id(day.upload(day.add_camera(name), "10:15"))
+    expect day.identify(photo, [day.rex, day.bo]).text_at("clock") == "contradictory"
+    scene.expect_held_back_by(name)
+    expect not day.publish().contains("Canon")
+  })
+}
+
+test "a refusal isn't kept under its idempotency key" {
+  with_server(() => {
+    scene = HalfHour.with_conflict()
+    expect scene.day.leave_out(["contradiction"]) == 2
+    staff = scene.day.staff.with_header("idempotency-key", "publishing-the-spring-day")
+    day = PhotoDay { ..scene.day, staff }
+    expect day.publish().text_at("error") == "contradictory_clock"
+    scene.review(25, [scene.cy])
+    expect day.publish().status() == 200
+  })
+}
+
+test "a wrong identification that races with publishing never gets into a published day" {
+  with_server(() => {
+    scene = HalfHour([1, 9, 25])
+    day = scene.day
+    for minute in [1, 9] { scene.identify(minute, [day.rex]) }
+    statuses = simulate(only: [], () => {
+      tasks.all(
+        () => day.identify(scene.photo(25), [day.rex]).status(),
+        () => day.publish().status(),
+      )
+    })
+
+    expect statuses == (200, 409) or statuses == (403, 200)
   })
 }

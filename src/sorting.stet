@@ -213,6 +213,17 @@ pub fn Sorter.assign(self, photo: Photo) -> Assignment {
   }
 }
 
+// Whether the picture is identified and not reviewed, though its camera is contradictory.
+pub fn Sorter.is_disputed(self, photo: Photo) -> Bool {
+  proved require photo.day == @day
+  claim result == facts.is_disputed(@state, photo)
+
+  if photo.choice?.kind is not some(:identification) { return false }
+  evidence = @evidence(photo.camera)
+  proof matches_the_store(evidence, @state, photo.day, photo.camera)
+  not evidence.sightings.is_empty() and evidence.offsets.first() is none
+}
+
 // The harm that must never happen. If the stored log and this camera's identifications are true,
 // then whatever its real error is, a picture goes to just the animals that were in the yard.
 pub proof fn never_the_wrong_animal(sorter: Sorter, photo: Photo, real_offset: Int) {

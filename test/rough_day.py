@@ -69,6 +69,12 @@ def main():
         reply = timed("leaving out", "POST", f"/days/{day}/leave-out", {"doubts": doubts})
         assert reply == {"left_out": PHOTOS - len(by_hand)}
         assert call("GET", f"/days/{day}/cameras") == reports
+
+        # Nothing is doubtful now, so only the clocks can hold the day back.
+        set_margin(0)
+        assert timed("refusing to publish", "PUT", f"/days/{day}/publication", status=409)["error"] == "contradictory_clock"
+        set_margin(ROUGH_MS)
+        timed("publishing", "PUT", f"/days/{day}/publication")
     finally:
         server.kill()
 
