@@ -1,0 +1,77 @@
+// Sending a picture again, after its stored file was damaged on the disk.
+import server/scenarios {
+  Reply, TestClient, kill, main_host, read_file_bytes, remove_file, start, write_file,
+}
+import ./half_hour { HalfHour }
+import ./scenes { jpeg, person, with_server }
+
+with scenarios
+
+type Damage = cut_short | deleted | changed
+
+// The paths of the stored files that have these bytes in them.
+fn stored_copies(file: [u8]) -> List<Text> {
+  main_host().edit_disk(disk => {
+    disk.files.filter_map((path, stored) => if path.contains("blobs/") and stored.contains(file) {
+      copy path
+    } else {
+      none
+    })
+  })
+}
+
+fn damage(file: [u8], how: Damage) {
+  for path in stored_copies(file) {
+    var stored = read_file_bytes(path) else panic("it was just listed")
+    at = stored.find_bytes(file) else panic("it has those bytes")
+    match how {
+      :cut_short => write_file(path, stored[..at + 2])
+      :deleted => remove_file(path)
+      :changed => {
+        for edit byte in stored[at..at + 3] { byte = ~byte }
+        write_file(path, stored)
+      }
+    }
+  }
+}
+
+fn send(by: TestClient, camera: Str, filename: Str, taken: Str, file: [u8]) -> Reply {
+  by.call_with_bytes(
+    "POST",
+    "/cameras/{camera}/photos?filename={filename}&taken_at=2027-03-01T{taken}:00",
+    file,
+  )
+}
+
+fn is_download_of(reply: Reply, file: [u8]) -> Bool {
+  reply.end is :status(200) and reply.bytes() == file
+}
+
+test "sending a picture again restores its file, and changes nothing else" {
+  with_server(() => {
+    scene = HalfHour([1, 5, 9, 15, 25])
+    (day, site, id, file) = (scene.day, person("site", "site"), scene.photo(9), jpeg("9"))
+    for minute in [1, 9] { scene.identify(minute, [day.rex]) }
+    expect day.publish().status() == 200
+    listed = day.staff.get("/days/{day.id}/photos").body
+
+    damage(file, each(Damage.all))
+    expect send(day.volunteer, scene.camera, "IMG.JPG", "10:09", file).status() == 403
+    moved = send(day.staff, scene.camera, "IMG.JPG", "10:08", file)
+    expect moved.status() == 409 and moved.text_at("error") == "already_uploaded"
+    expect not is_download_of(day.volunteer.get("/photos/{id}/file"), file)
+
+    again = send(day.staff, scene.camera, "another.JPG", "10:09", file)
+    expect again.status() == 200
+      and again.text_at("id") == id
+      and again.text_at("filename") == "IMG.JPG"
+    for _ in 0..2 {
+      expect is_download_of(day.volunteer.get("/photos/{id}/file"), file)
+      expect is_download_of(site.get("/animals/{day.rex}/gallery/{id}"), file)
+      expect day.staff.get("/days/{day.id}/photos").body == listed
+      expect scene.sorted_as(9) == "identified Rex" and scene.clock() == "narrowed -60000 to 59999"
+      kill()
+      start([])
+    }
+  })
+}
