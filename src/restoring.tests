@@ -3,7 +3,7 @@ import server/scenarios {
   Reply, TestClient, kill, main_host, read_file_bytes, remove_file, start, write_file,
 }
 import ./half_hour { HalfHour }
-import ./scenes { jpeg, person, with_server }
+import ./scenes { PhotoDay, jpeg, person, with_server }
 
 with scenarios
 
@@ -74,4 +74,54 @@ test "sending a picture again restores its file, and changes nothing else" {
       start([])
     }
   })
+}
+
+type Shot = first | second
+
+// A client that sends an idempotency key uses the same one each time it sends that picture.
+type Step = send(Shot) | send_with_key(Shot) | damage(Shot, Damage) | remove(Shot) | restart
+type Steps = List<Step> where it.size <= 12
+
+fn play(steps: [Step]) {
+  with_server(() => {
+    day = PhotoDay()
+    camera = day.add_camera("Canon")
+    var ids = Map<Shot, Text>()
+    for step in steps {
+      match step {
+        :send(shot) | :send_with_key(shot) => {
+          by = if step is :send(_) {
+            copy day.volunteer
+          } else {
+            day.volunteer.with_header("idempotency-key", "the-{shot.name}-picture")
+          }
+
+          id = send(by, camera, "IMG.JPG", "10:00", jpeg(shot.name)).text_at("id")
+          expect is_download_of(by.get("/photos/{id}/file"), jpeg(shot.name))
+          expect ids.get_or_insert(shot, id) == id
+        }
+        :damage(shot, how) => damage(jpeg(shot.name), how)
+        :remove(shot) => if ids.swap_remove(shot) is some(id) {
+          expect day.staff.delete("/photos/{id}").status() == 204
+        }
+        :restart => {
+          kill()
+          start([])
+        }
+      }
+
+      expect day.staff.get("/days/{day.id}/photos").int_at("photos.size") == ids.size
+    }
+  })
+}
+
+test "whatever came before, an acknowledged upload can be downloaded" (steps: Steps) {
+  set_time_limit(120s)
+  both: List<Step> = [:send(:first), :send_with_key(:second)]
+  play(both + steps + both)
+}
+
+test "that goes for a repeat of an idempotency key too, after damage or removal" {
+  loss: Step = each(Step.damage(:first, :deleted), Step.remove(:first))
+  play([:send_with_key(:first), loss, :restart, :send_with_key(:first)])
 }

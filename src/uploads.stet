@@ -86,11 +86,12 @@ spec fn has_file(state: State, photo: Photo) -> Bool {
 
 // A picture is known by its bytes, since cameras reuse their filenames.
 fn save_once(edit state: State, new_id: Str, take photo: Photo) -> Response {
-  // What's acknowledged is stored, under the id in its receipt.
+  // What's acknowledged is stored under the id in its receipt, in the very file that just arrived.
   claim if succeeds {
     any id: Text {
       state.photos.row(id) is some(stored)
         and is_same_upload(stored, old photo)
+        and stored.file == (old photo).file
         and (identical(result, http.json_of(200, receipt(id, stored)))
           or identical(result, http.json_of(201, receipt(id, stored))))
     }
