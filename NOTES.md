@@ -1,7 +1,9 @@
 # Notes
 
 ## Open questions
-None.
+- May an upload ignore its `idempotency-key`? It does, since replaying the first receipt would acknowledge
+  a picture that's since been damaged or removed (rule 6). So a retry gets 200 and not the first 201, and
+  another upload under a used key is judged by itself, and never gets 409 `key_reused`.
 
 ## Rules that must always hold
 1. A picture is assigned automatically only if every clock offset that fits all its camera's
@@ -13,8 +15,9 @@ None.
 4. The adoption site never gets a doubtful picture, another animal's picture, or a picture from a
    day that staff haven't published. A day can't be published while any of its pictures is doubtful.
 5. Only staff can overrule someone else's choice, or change a published day.
-6. An upload that was acknowledged isn't lost, and sending it again doesn't make a second picture.
-   Its file, day, camera and timestamp never change, and only staff can remove it.
+6. When an upload is acknowledged, first or repeated, its picture can be downloaded with exactly those
+   bytes. It isn't lost, and sending it again doesn't make a second picture. No request changes its bytes,
+   day, camera or timestamp, and only staff can remove it.
 7. The adoption site never waits for an unpublished day to be sorted, and other writers wait for no
    sorting but the check before publishing.
 8. Reviewing a picture with no animals, or with all those it was identified as, never changes its
@@ -84,6 +87,8 @@ None.
   and isn't counted. One whose doubt ends in between is still left out, and one that gains a doubt isn't.
 - A file is known by its bytes within a day. Sending it again returns the first picture with 200, or
   409 if the camera or the timestamp differs. To correct those, staff remove it first.
+- A repeat that gets 200 always replaces the stored copy, damaged or not, which gives its downloads a new
+  ETag. The picture keeps its id, filename, identification and review, and counts once toward the quotas.
 - What staff change in a published day shows in the galleries at once, without publishing again.
 - A picture that staff removed comes back if its card is uploaded again. To keep one out, review it
   with no animals.

@@ -150,6 +150,10 @@ may.
 A paged list takes `limit`, and `from`, which is the previous page's `next`. A page may be shorter than
 `limit`, so go on until there's no `next`. An error is `{error, message}`.
 
+**Sending a picture again restores its file,** if that was changed, cut short or deleted on the disk. Send
+it with the same camera and timestamp. It gets 200, and keeps its id, filename, identification and review.
+On a published day, only staff can do that.
+
 **A clock's report** has `clock`, which is `unknown`, `narrowed` or `contradictory`. If it's narrowed,
 `offsets` has the ranges of milliseconds that can be added to the camera's time to get the handlers'.
 If it's contradictory, `conflict` has the identifications that can't all be right, and
@@ -256,9 +260,10 @@ Proved about the galleries:
 
 Proved about the steps that change a day. That a route takes its step, and changes nothing else, is only
 tested:
-- (6) An upload's receipt names a stored picture with that file's hash, camera and timestamp. Saving a
-  file that the day already has adds nothing, and is refused only if the camera or the timestamp differs.
-  A repeat can still be refused before that step, as a volunteer's is on a published day.
+- (6) An upload's receipt names a stored picture that has the very file that just arrived, with its camera
+  and timestamp. Saving a file that the day already has replaces that picture's copy and changes nothing
+  else. It's refused only if the camera or the timestamp differs. A repeat can still be refused before that
+  step, as a volunteer's is on a published day.
 - (8) A review with no animals, or with all those that the picture was identified as, doesn't change
   which offsets fit any clock. Nor does it change another picture's animals, or whether that's doubtful.
 - `leave-out` picks exactly the day's pictures that have one of the named doubts when it reads the day.
@@ -281,7 +286,7 @@ Proved of every route, including any that's added later:
 Proved of every route, and checked again at each change:
 - (3) Correcting the log, or changing a day's or a visit's margin, never changes a person's choice.
 - (5) Only staff can overrule someone else's choice, publish a day, or change one that's published.
-- (6) A picture's file, day, camera and timestamp never change. Only staff can remove one, and not in a
+- (6) A picture's SHA-256, day, camera and timestamp never change. Only staff can remove one, and not in a
   change that also edits an animal, a day, a visit, a camera or another picture.
 - (1) A picture's camera is one of its day's, and no camera is removed or moved to another day.
 - (14) No visit is added or corrected so that it's closed and lasts 12 hours or more.
@@ -297,8 +302,8 @@ Only tested:
 - Which refusal publishing gives, and the camera in its message.
 - A day's counts, `left_out`, the order of lists, and the report in the reply to an identification.
 - (13) That a `leave-out` saves all of its reviews or none, through crashes and disk faults.
-- (6) That an acknowledged upload survives crashes, and disk faults as it's saved. A file that's damaged
-  on the disk later isn't mended by sending it again, though that gets 200. Remove the picture first.
+- (6) That an acknowledged upload can be downloaded with exactly its bytes, whatever happened to an earlier
+  copy, and while it's being sent again. That it survives crashes, and disk faults as it's saved.
 - That the site's replies don't show that an unpublished or a doubtful picture exists.
 - How long sorting takes.
 

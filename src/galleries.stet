@@ -7,6 +7,7 @@ import server/verbs { Verbs }
 import ./facts
 import ./sorting { Sorter }
 import ./state { database, Photo, State }
+import ./uploads
 
 pub fn add_routes(edit router: http.Router<Text>) {
   // Volunteers can make an unpublished day slow to sort, and the site must never wait for that.
@@ -163,6 +164,7 @@ fn download(_: SignedIn<Text>, edit out: http.Stream, request: Request, id: Str,
 
   claim never uses files except [attachments.show]
 
-  photo = database.read(request, state => photo_in_gallery(state, id, photo_id))
-  attachments.show(request, database.upload_folder(), photo.file, photo.media_type, edit out)
+  uploads.send_file(edit out, request, () => {
+    database.read(request, state => photo_in_gallery(state, id, photo_id))
+  })
 }

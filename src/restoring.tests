@@ -1,6 +1,7 @@
 // Sending a picture again, after its stored file was damaged on the disk.
+import tasks
 import server/scenarios {
-  Reply, TestClient, kill, main_host, read_file_bytes, remove_file, start, write_file,
+  Reply, TestClient, becomes_true, kill, main_host, read_file_bytes, remove_file, start, write_file,
 }
 import ./half_hour { HalfHour }
 import ./scenes { PhotoDay, jpeg, person, with_server }
@@ -124,4 +125,40 @@ test "whatever came before, an acknowledged upload can be downloaded" (steps: St
 test "that goes for a repeat of an idempotency key too, after damage or removal" {
   loss: Step = each(Step.damage(:first, :deleted), Step.remove(:first))
   play([:send_with_key(:first), loss, :restart, :send_with_key(:first)])
+}
+
+test "a picture can be downloaded while it's sent again" {
+  set_time_limit(120s)
+  with_server(() => {
+    scene = HalfHour([9])
+    (day, id, file) = (scene.day, scene.photo(9), jpeg("9"))
+    scene.identify(9, [day.rex])
+    expect day.publish().status() == 200
+    path = each("/photos/{id}/file", "/animals/{day.rex}/gallery/{id}")
+    _ = simulate(only: [], () => tasks.map_index(4, i => {
+      for _ in 0..3 {
+        if i < 2 {
+          expect send(day.staff, scene.camera, "IMG.JPG", "10:09", file).status() == 200
+        } else {
+          expect is_download_of(day.staff.get(path), file)
+        }
+      }
+    }))
+
+    expect becomes_true(10m, () => stored_copies(file).size == 1)
+  })
+}
+
+// This runs many times, with a crash, a power loss or a disk fault at each write and sync in turn.
+test "whatever fails, a repeat never costs a picture its good file, and restores a bad one if it's acknowledged" {
+  set_time_limit(120s)
+  with_server(() => {
+    scene = HalfHour([9])
+    (by, file, is_damaged) = (scene.day.volunteer, jpeg("9"), each(false, true))
+    if is_damaged { damage(file, :cut_short) }
+    reply = simulate(() => send(by, scene.camera, "IMG.JPG", "10:09", file))
+    if reply.end is :status(200) or not is_damaged {
+      expect is_download_of(by.get("/photos/{scene.photo(9)}/file"), file)
+    }
+  })
 }

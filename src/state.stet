@@ -222,11 +222,11 @@ fn keep_uploads(before: State, after: State, edit tx: Tx) {
 
   as_uploaded = photos.all_changes(before.photos, (_, was, now) => {
     (some(earlier), some(later)) = (was, now) else return true
-    (earlier.file, earlier.media_type) == (later.file, later.media_type)
+    (earlier.file.sha256, earlier.media_type) == (later.file.sha256, later.media_type)
       and (earlier.day, earlier.camera, earlier.taken) == (later.day, later.camera, later.taken)
   })
 
-  kept_uploads = tx.keeps_rule("a picture keeps its file, day, camera and timestamp", as_uploaded)
+  kept_uploads = tx.keeps_rule("a picture keeps its bytes, day, camera and timestamp", as_uploaded)
   proved require kept_uploads
 
   // It takes a change of its own, so a picture can't be lost as a side effect of some other work.

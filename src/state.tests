@@ -172,7 +172,7 @@ test "nobody can alter what was uploaded" {
     })
   })
 
-  expect broken == "a picture keeps its file, day, camera and timestamp"
+  expect broken == "a picture keeps its bytes, day, camera and timestamp"
 }
 
 test "only staff can remove a picture, and not while they do something else" {

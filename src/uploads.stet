@@ -37,7 +37,7 @@ fn upload(by: Volunteer, edit out: http.Stream, request: Request, id: Str, given
   attachments.receive_only(
     [:jpeg, :png, :webp],
     request,
-    rules.caller(by.caller),
+    rules.caller(by.caller).ignore_idempotency_key(),  // A stored receipt may no longer be true.
     database.upload_folder(),
     max_file_bytes,
     edit out,
@@ -97,10 +97,17 @@ fn save_once(edit state: State, new_id: Str, take photo: Photo) -> Response {
     }
   }
 
-  // A file that the day already has adds nothing, and it's refused only if it disagrees.
+  // A repeat is refused only if it disagrees, and changes nothing but which copy its picture has.
   claim every id: Text {
     if (old state).photos.row(id) is some(earlier) and is_same_file(earlier, old photo) {
-      identical(state, old state) and succeeds == is_same_upload(earlier, old photo)
+      succeeds == is_same_upload(earlier, old photo)
+        and if succeeds {
+          identical(state, State { ..old state, photos: state.photos })
+            and state.photos.differs_only_at((old state).photos, id)
+            and state.photos.row(id) == Photo { ..earlier, file: (old photo).file }
+        } else {
+          identical(state, old state)
+        }
     }
   }
 
@@ -115,7 +122,10 @@ fn save_once(edit state: State, new_id: Str, take photo: Photo) -> Response {
       )
     }
 
-    return http.json_of(200, receipt(id, earlier))
+    // The earlier copy may have been damaged on the disk, so the new one always takes its place.
+    restored = Photo { ..earlier, file: photo.file }
+    state.photos.put(id, restored)
+    return http.json_of(200, receipt(id, restored))
   }
 
   response = http.json_of(201, receipt(new_id, photo))
@@ -129,9 +139,28 @@ fn receipt(id: Str, photo: Photo) -> Receipt {
   Receipt { id, filename: photo.filename, sha256: photo.file.sha256 }
 }
 
+// A repeated upload may replace a file between its being found and opened, so then it's found
+// again.
+pub fn send_file(edit out: http.Stream, request: Request, find: fn() -> Photo fails error.Error) {
+  loop {
+    photo = find()
+    attachments.show(
+      request,
+      database.upload_folder(),
+      photo.file,
+      photo.media_type,
+      edit out,
+    ) catch e {
+      if out.status() == 0 and find().file != photo.file { continue }
+      fail e
+    }
+
+    return
+  }
+}
+
 fn show(_: Volunteer, edit out: http.Stream, request: Request, id: Str) {
-  photo = error.found(database.state().photos.get(id))
-  attachments.show(request, database.upload_folder(), photo.file, photo.media_type, edit out)
+  send_file(edit out, request, () => error.found(database.state().photos.get(id)))
 }
 
 fn remove(caller: Staff<Text>, request: Request, id: Str) -> Response {

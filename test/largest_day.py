@@ -5,6 +5,7 @@ The script knows each camera's real error, so it checks every assignment against
 """
 import hashlib
 import random
+from pathlib import Path
 
 from built_server import JPEG, all_photos, call, create, each, log_in, stamp, start, timed
 
@@ -34,10 +35,10 @@ def main():
         shots = [(i % CAMERAS if i < 100 * CAMERAS else 0, rng.randrange(VISITS * VISIT_SECONDS)) for i in range(PHOTOS)]
         largest = JPEG + rng.randbytes(FILE_BYTES - len(JPEG))
 
-        def upload(i):
+        def upload(i, status=201):
             camera, at = shots[i]
             path = f"/cameras/{cameras[camera]}/photos?filename=IMG.JPG&taken_at={stamp(at + errors[camera])}"
-            return create(path, largest if i == 0 else JPEG + str(i).encode())
+            return call("POST", path, largest if i == 0 else JPEG + str(i).encode(), status)["id"]
 
         photos = each(upload, range(PHOTOS))
         truth = {photo: order[at // VISIT_SECONDS] for photo, (_, at) in zip(photos, shots)}
@@ -86,6 +87,13 @@ def main():
         for photo in gallery:
             assert hashlib.sha256(call("GET", photo["url"])).hexdigest() == photo["sha256"]
         assert timed("the largest file", "GET", f"/animals/{animal}/gallery/{photos[0]}") == largest
+
+        # With the day's quota full, sending every card again restores a file that's lost.
+        max(Path("data/blobs").iterdir(), key=lambda file: file.stat().st_size).unlink()
+        call("GET", f"/photos/{photos[0]}/file", status=503)
+        assert each(lambda i: upload(i, 200), range(PHOTOS)) == photos
+        assert call("GET", f"/animals/{animal}/gallery")["photos"] == gallery
+        assert call("GET", f"/photos/{photos[0]}/file") == largest
 
         server.terminate()
         assert server.wait(30) == 0
