@@ -92,6 +92,11 @@ fn set_published(edit state: State, tx: Tx, id: Str, is_published: Bool) -> Resp
     facts.margin_of(state, other) == facts.margin_of(old state, other)
   }
 
+  prove every other: Text, camera: Text, offset: Int {
+    facts.offset_fits(state, other, camera, offset)
+      == facts.offset_fits(old state, other, camera, offset)
+  }
+
   http.json_of(200, view(id, day))
 }
 
@@ -120,6 +125,8 @@ fn publish_if_reviewed(edit state: State, tx: Tx, id: Str) -> Response {
       and not facts.needs_review(old state, id)
       and not facts.has_dispute(old state, id))
   claim if succeeds { facts.is_published(state, id) }
+  claim if succeeds { not facts.needs_review(state, id) }
+  claim if succeeds { not facts.has_dispute(state, id) }
 
   // The harm that must never happen. No picture goes out on evidence that can't all be right,
   // unless staff have looked at it.
