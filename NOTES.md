@@ -43,8 +43,6 @@
   automatic assignment names every animal in the yard.
 - Staff publish a whole day. A picture that becomes doubtful later leaves the galleries, until it's
   reviewed or the evidence settles it.
-- A refusal to publish changes nothing, so a day that's already published stays so. If a day has both a
-  doubtful picture and a contradictory camera, the refusal is `needs_review`.
 - The uploader sends a picture's timestamp. The service doesn't read EXIF data.
 - A camera has one offset for the day. One whose clock is set midway is added as a second camera.
 - Each of a visit's times may be off by its margin, either way. That's the visit's own if it has one,
@@ -88,7 +86,7 @@
 - A file is known by its bytes within a day. Sending it again returns the first picture with 200, or
   409 if the camera or the timestamp differs. To correct those, staff remove it first.
 - A repeat that gets 200 always replaces the stored copy, damaged or not, which gives its downloads a new
-  ETag. The picture keeps its id, filename, identification and review, and counts once toward the quotas.
+  ETag. The picture counts once toward the quotas.
 - What staff change in a published day shows in the galleries at once, without publishing again.
 - A picture that staff removed comes back if its card is uploaded again. To keep one out, review it
   with no animals.

@@ -211,8 +211,8 @@ end the conflict, or review each of that camera's identified pictures.
   Otherwise its pictures can go to the wrong animal with no warning.
 - **The log is trusted to within its margins.** A changeover that's logged 40 s early, with a margin of
   30 s, can send pictures near it or near other changeovers to the wrong animal, with no warning.
-- **Only a slip that makes a visit last 12 hours or more is caught.** With a smaller one, such as an exit
-  at 11:10 for 10:10, the animal gets all the automatic pictures in between, with no warning.
+- **A visit of 12 hours or more is refused, but a smaller slip isn't caught.** With an exit at 11:10 for
+  10:10, the animal gets all the automatic pictures in between, with no warning.
 - **Identifications narrow the clock alone,** and never a logged time. So a picture near a changeover
   stays doubtful even if those on both sides of it are identified.
 - **Files go to the site as uploaded,** with any location in them, which could be a foster home's. Strip

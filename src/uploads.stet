@@ -139,8 +139,7 @@ fn receipt(id: Str, photo: Photo) -> Receipt {
   Receipt { id, filename: photo.filename, sha256: photo.file.sha256 }
 }
 
-// A repeated upload may replace a file between its being found and opened, so then it's found
-// again.
+// If a repeated upload replaces the file before it's opened, this finds the picture again.
 pub fn send_file(edit out: http.Stream, request: Request, find: fn() -> Photo fails error.Error) {
   loop {
     photo = find()
