@@ -224,6 +224,8 @@ end the conflict, or review each of that camera's identified pictures.
 - **No owner is ever removed or demoted, even if the login is stolen.** Changing its password shuts a
   thief out, unless they change it first. A new `ADMIN_NAME` then adds a second owner, but the thief
   keeps the first, with all of its access.
+- **A visit of 12 hours or more that an earlier build saved counts like any other.** It can be deleted,
+  or corrected to one that's shorter or open.
 - **A review that was saved before there was an `identified_as` kept no identification.** To make such a
   picture evidence, identify it again.
 
@@ -241,7 +243,7 @@ Proved about sorting, for any stored data:
   margin of the truth. If a camera's identifications are true and its error is constant, it's never called
   `contradictory`, and its automatic pictures go to exactly the animals that were really in the yard. With
   a visit missing, they can go to the wrong animal with no warning.
-- (11) If all of a day's margins are 0, its pictures are sorted by the times as written alone.
+- If all of a day's margins are 0, its pictures are sorted by the times as written alone.
 - (3) A person's choice decides a picture's animals, whatever the log says.
 - A picture is doubtful only if nobody has chosen for it and one of the six doubts above applies. It gets
   the first of them in that table, except that `near_changeover` comes before `empty_yard`.
@@ -269,14 +271,14 @@ tested:
 - `leave-out` picks exactly the day's pictures that have one of the named doubts when it reads the day.
   So it picks none that was assigned to an animal then. It picks from a camera with no identification
   only if `no_evidence` is named.
-- (12) It then reviews each of those with no animals, in the caller's name, unless the picture has been
+- (11) It then reviews each of those with no animals, in the caller's name, unless the picture has been
   removed or has a choice by now. That step edits nothing else. So it replaces no identification or
   review, doesn't publish or unpublish a day, and doesn't change which offsets fit any clock.
-- (4, 15) The check before publishing lets staff publish a day exactly when it has no doubtful picture,
+- (4) The check before publishing lets staff publish a day exactly when it has no doubtful picture,
   and no identified picture from a contradictory camera. That goes for publishing it again too.
 
 Proved of every route, including any that's added later:
-- (4, 15) Nobody can publish an unpublished day while any of its pictures is doubtful, or while a
+- (4) Nobody can publish an unpublished day while any of its pictures is doubtful, or while a
   contradictory camera has an identified picture that isn't reviewed.
 - (7) Only publishing sorts a day while other writers wait.
 - (8) A review never adds evidence. With no animals it leaves the identification as it was, and
@@ -289,19 +291,19 @@ Proved of every route, and checked again at each change:
 - (6) A picture's SHA-256, day, camera and timestamp never change. Only staff can remove one, and not in a
   change that also edits an animal, a day, a visit, a camera or another picture.
 - (1) A picture's camera is one of its day's, and no camera is removed or moved to another day.
-- (14) No visit is added or corrected so that it's closed and lasts 12 hours or more.
+- (12) No visit is added or corrected so that it's closed and lasts 12 hours or more.
 
 Only tested:
 - Signing in, each route's role, reading and writing timestamps, a gallery's links, and the JSON.
 - (9) That only a higher role removes an account, and that it loses its access at once.
-- (8, 12) That a conflict names the same pictures after a review that confirms one or leaves it out.
+- (8, 11) That a conflict names the same pictures after a review that confirms one or leaves it out.
 - That a route saves the visit, the margin or the choice that it was sent, and that one animal's visits
   don't overlap. That a visit of just under 12 hours is accepted.
 - Which pictures `GET /photos/:id` and a day's list return, their `chosen_by` and `candidates`, and
   whether a choice is shown as `identified` or `reviewed`.
 - Which refusal publishing gives, and the camera in its message.
 - A day's counts, `left_out`, the order of lists, and the report in the reply to an identification.
-- (13) That a `leave-out` saves all of its reviews or none, through crashes and disk faults.
+- (11) That a `leave-out` saves all of its reviews or none, through crashes and disk faults.
 - (6) That an acknowledged upload can be downloaded with exactly its bytes, whatever happened to an earlier
   copy, and while it's being sent again. That it survives crashes, and disk faults as it's saved.
 - That the site's replies don't show that an unpublished or a doubtful picture exists.
