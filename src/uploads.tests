@@ -55,6 +55,14 @@ test "whatever fails, an acknowledged upload is kept, and a repeat doesn't doubl
     times = ["10:00", "10:00", "10:01"]
     replies = simulate(() => tasks.map_index(3, i => day.upload(camera, times[i])))
 
+    // A repeat would restore a lost file, so these downloads come before any picture is sent again.
+    for i, reply in replies {
+      if reply.end is :status(200 | 201) {
+        file = day.volunteer.get("/photos/{reply.text_at("id")}/file")
+        expect file.status() == 200 and file.bytes() == jpeg("{camera} at {times[i]}")
+      }
+    }
+
     var ids = List<Text>()
     for i, reply in replies {
       retry = day.upload(camera, times[i])
