@@ -1,13 +1,8 @@
-import server/scenarios { TestClient, anonymous }
+import server/scenarios { anonymous }
 import server/two_worlds
-import ./scenes { Morning, PhotoDay, created_id, jpeg, named, person, with_server }
+import ./scenes { Morning, PhotoDay, created_id, gallery, jpeg, named, person, with_server }
 
 with scenarios
-
-fn gallery(site: TestClient, animal: Str) -> List<Text> {
-  reply = site.get("/animals/{animal}/gallery")
-  List.filled_by(reply.int_at("photos.size"), i => reply.text_at("photos.{i}.id"))
-}
 
 test "the site downloads each animal's pictures, and no others" {
   with_server(() => {

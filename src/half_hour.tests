@@ -1,7 +1,7 @@
 // A day of three visits, for the tests of reviews, publishing and uploads.
 import json
 import server/scenarios { TestClient }
-import ./scenes { PhotoDay, created_id, jpeg, named }
+import ./scenes { PhotoDay, created_id, jpeg, named, send_upload }
 
 // Rex is in the yard from 10:00, Bo from 10:10, and Cy from 10:20 to 10:30. The camera's clock is
 // right, and each picture is known by the minute in which it was taken.
@@ -16,9 +16,8 @@ pub fn HalfHour.new(minutes: [Int] = [1, 5, 9, 11, 15, 19, 25]) -> HalfHour {
 
   var photos = Map<Int, Text>()
   for minute in minutes {
-    path =
-      "/cameras/{camera}/photos?filename=IMG.JPG&taken_at=2027-03-01T10:{minute.zero_pad(2)}:00"
-    photos[minute] = created_id(day.volunteer.call_with_bytes("POST", path, jpeg("{minute}")))
+    taken_at = "2027-03-01T10:{minute.zero_pad(2)}:00"
+    photos[minute] = created_id(send_upload(day.volunteer, camera, taken_at, jpeg("{minute}")))
   }
 
   HalfHour { day, cy, camera, photos }
@@ -72,6 +71,5 @@ fn HalfHour.minute_of(self, photo: Str) -> Int {
 }
 
 pub fn HalfHour.gallery(self, animal: Str) -> List<Int> {
-  reply = @day.staff.get("/animals/{animal}/gallery")
-  List.filled_by(reply.int_at("photos.size"), i => @minute_of(reply.text_at("photos.{i}.id")))
+  scenes.gallery(@day.staff, animal).map(photo => @minute_of(photo))
 }

@@ -4,7 +4,7 @@
 import json
 import server/scenarios { TestClient, kill, start }
 import ./samples { Length, SmallMargin, Tick }
-import ./scenes { PhotoDay, created_id, named, person, with_server }
+import ./scenes { PhotoDay, created_id, listed_photos, named, person, with_server }
 
 with scenarios
 
@@ -263,11 +263,6 @@ fn Run.publish(edit self) {
   }
 }
 
-fn listed_ids(client: TestClient, path: Str) -> List<Text> {
-  reply = client.get(path)
-  List.filled_by(reply.int_at("photos.size"), i => reply.text_at("photos.{i}.id"))
-}
-
 fn Run.compare(self) {
   Run { day, site, model, .. } = self
   photos = model.photos.sorted_by(photo => (Int(photo.lens), photo.taken))
@@ -293,7 +288,7 @@ fn Run.compare(self) {
   progress = day.staff.get("/days/{day.id}")
   for status in ["identified", "reviewed", "automatic", "doubtful"] {
     ids = photos.filter(photo => model.sort(photo).status == status).map(photo => copy photo.id)
-    expect listed_ids(day.staff, "/days/{day.id}/photos?status={status}") == ids
+    expect listed_photos(day.staff, "/days/{day.id}/photos?status={status}") == ids
     expect progress.int_at("photos.{status}") == ids.size
   }
 
@@ -301,7 +296,7 @@ fn Run.compare(self) {
     gallery = photos
       .filter(photo => model.is_published and model.sort(photo).animals.has(animal))
       .map(photo => copy photo.id)
-    expect listed_ids(site, "/animals/{animal}/gallery") == gallery
+    expect scenes.gallery(site, animal) == gallery
     for photo in photos {
       status = site.get("/animals/{animal}/gallery/{photo.id}").status()
       expect status == if gallery.has(photo.id) { 200 } else { 404 }

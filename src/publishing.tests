@@ -2,7 +2,7 @@
 import tasks
 import server/scenarios
 import ./half_hour { HalfHour }
-import ./scenes { PhotoDay, animals_form, created_id, with_server }
+import ./scenes { PhotoDay, animals_form, created_id, gallery, with_server }
 
 with scenarios
 
@@ -51,8 +51,7 @@ test "or until each of its identified pictures is reviewed, and a published day 
     expect scene.clock().starts_with("contradictory")
     expect day.publish().status() == 200
     expect scene.gallery(day.rex) == [1, 9]
-    bo_gallery = day.staff.get("/animals/{day.bo}/gallery")
-    expect bo_gallery.int_at("photos.size") == 1 and bo_gallery.text_at("photos.0.id") == of_bo
+    expect gallery(day.staff, day.bo) == [of_bo]
 
     expect day.staff.put("/photos/{scene.photo(25)}/identification", animals_form([day.rex]))
         .status()

@@ -1,12 +1,14 @@
 // Sending a picture again, after its stored file was damaged on the disk.
 import tasks
 import server/scenarios {
-  Reply, TestClient, becomes_true, kill, main_host, read_file_bytes, remove_file, start, write_file,
+  Reply, becomes_true, kill, main_host, read_file_bytes, remove_file, start, write_file,
 }
 import ./half_hour { HalfHour }
-import ./scenes { PhotoDay, jpeg, person, with_server }
+import ./scenes { PhotoDay, jpeg, person, send_upload, with_server }
 
 with scenarios
+
+const nine = "2027-03-01T10:09:00"  // when picture 9 was taken
 
 type Damage = cut_short | deleted | changed
 
@@ -36,14 +38,6 @@ fn damage(file: [u8], how: Damage) {
   }
 }
 
-fn send(by: TestClient, camera: Str, filename: Str, taken: Str, file: [u8]) -> Reply {
-  by.call_with_bytes(
-    "POST",
-    "/cameras/{camera}/photos?filename={filename}&taken_at=2027-03-01T{taken}:00",
-    file,
-  )
-}
-
 fn is_download_of(reply: Reply, file: [u8]) -> Bool {
   reply.end is :status(200) and reply.bytes() == file
 }
@@ -57,12 +51,12 @@ test "sending a picture again restores its file, and changes nothing else" {
     listed = day.staff.get("/days/{day.id}/photos").body
 
     damage(file, each(Damage.all))
-    expect send(day.volunteer, scene.camera, "IMG.JPG", "10:09", file).status() == 403
-    moved = send(day.staff, scene.camera, "IMG.JPG", "10:08", file)
+    expect send_upload(day.volunteer, scene.camera, nine, file).status() == 403
+    moved = send_upload(day.staff, scene.camera, "2027-03-01T10:08:00", file)
     expect moved.status() == 409 and moved.text_at("error") == "already_uploaded"
     expect not is_download_of(day.volunteer.get("/photos/{id}/file"), file)
 
-    again = send(day.staff, scene.camera, "another.JPG", "10:09", file)
+    again = send_upload(day.staff, scene.camera, nine, file, filename: "another.JPG")
     expect again.status() == 200
       and again.text_at("id") == id
       and again.text_at("filename") == "IMG.JPG"
@@ -97,7 +91,7 @@ fn play(steps: [Step]) {
             day.volunteer.with_header("idempotency-key", "the-{shot.name}-picture")
           }
 
-          id = send(by, camera, "IMG.JPG", "10:00", jpeg(shot.name)).text_at("id")
+          id = send_upload(by, camera, "2027-03-01T10:00:00", jpeg(shot.name)).text_at("id")
           expect is_download_of(by.get("/photos/{id}/file"), jpeg(shot.name))
           expect ids.get_or_insert(shot, id) == id
         }
@@ -138,7 +132,7 @@ test "a picture can be downloaded while it's sent again" {
     _ = simulate(only: [], () => tasks.map_index(4, i => {
       for _ in 0..3 {
         if i < 2 {
-          expect send(day.staff, scene.camera, "IMG.JPG", "10:09", file).status() == 200
+          expect send_upload(day.staff, scene.camera, nine, file).status() == 200
         } else {
           expect is_download_of(day.staff.get(path), file)
         }
@@ -156,7 +150,7 @@ test "whatever fails, a repeat never costs a picture its good file, and restores
     scene = HalfHour([9])
     (by, file, is_damaged) = (scene.day.volunteer, jpeg("9"), each(false, true))
     if is_damaged { damage(file, :cut_short) }
-    reply = simulate(() => send(by, scene.camera, "IMG.JPG", "10:09", file))
+    reply = simulate(() => send_upload(by, scene.camera, nine, file))
     if reply.end is :status(200) or not is_damaged {
       expect is_download_of(by.get("/photos/{scene.photo(9)}/file"), file)
     }

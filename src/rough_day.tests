@@ -1,7 +1,7 @@
 // A day whose log is a little off, for the tests of margins and of leaving pictures out.
 import json
 import server/scenarios { Reply }
-import ./scenes { PhotoDay, created_id, jpeg, named }
+import ./scenes { PhotoDay, created_id, jpeg, named, send_upload }
 
 // Rex is logged from 10:00, Bo from 10:10, and Cy from 10:20 to 10:30. Pictures A and D are
 // identified as Rex, though they're 20 s further apart than his visit is long.
@@ -38,8 +38,7 @@ pub fn RoughDay.with_margin(margin_ms: Int) -> RoughDay {
 }
 
 pub fn RoughDay.upload(self, taken: Str) -> Text {
-  path = "/cameras/{@camera}/photos?filename=IMG.JPG&taken_at=2027-03-01T{taken}"
-  created_id(@day.volunteer.call_with_bytes("POST", path, jpeg(taken)))
+  created_id(send_upload(@day.volunteer, @camera, "2027-03-01T{taken}", jpeg(taken)))
 }
 
 pub fn RoughDay.photo(self, letter: Str) -> Text {

@@ -45,12 +45,23 @@ pub fn PhotoDay.new() -> PhotoDay {
   }
 }
 
-// The times are as in "10:30".
-pub fn visit_form(animal: Str, entered: Str, left: Str?, margin_ms: Int? = none) -> Text {
-  var form = json.object().put("animal", animal).put("entered_at", "2027-03-01T{entered}:00Z")
-  if left is some(end) { form = form.put("left_at", "2027-03-01T{end}:00Z") }
+// The times are in RFC 3339.
+pub fn dated_visit_form(
+  animal: Str,
+  entered_at: Str,
+  left_at: Str?,
+  margin_ms: Int? = none,
+) -> Text {
+  var form = json.object().put("animal", animal).put("entered_at", entered_at)
+  if left_at is some(end) { form = form.put("left_at", end) }
   if margin_ms is some(margin) { form = form.put("margin_ms", margin) }
   form.finish()
+}
+
+// The times are as in "10:30", on 1 March 2027.
+pub fn visit_form(animal: Str, entered: Str, left: Str?, margin_ms: Int? = none) -> Text {
+  left_at = left.map(end => "2027-03-01T{end}:00Z")
+  dated_visit_form(animal, "2027-03-01T{entered}:00Z", left_at, margin_ms)
 }
 
 pub fn PhotoDay.log(self, animal: Str, entered: Str, left: Str?, margin_ms: Int? = none) -> Reply {
@@ -64,11 +75,21 @@ pub fn PhotoDay.add_camera(self, name: Str) -> Text {
 // A file that begins as a JPEG does.
 pub fn jpeg(contents: Str) -> List<u8> { concat([[u8(0xff), 0xd8, 0xff, 0xe0], contents]) }
 
+pub fn send_upload(
+  by: TestClient,
+  camera: Str,
+  taken_at: Str,
+  file: [u8],
+  filename: Str = "IMG.JPG",
+) -> Reply {
+  path = "/cameras/{camera}/photos?filename={filename}&taken_at={taken_at}"
+  by.call_with_bytes("POST", path, file)
+}
+
 // Uploads a picture that the camera stamped with a time such as "10:30". Its clock was never set,
 // so it's also 27 years behind.
 pub fn PhotoDay.upload(self, camera: Str, taken: Str) -> Reply {
-  path = "/cameras/{camera}/photos?filename=IMG.JPG&taken_at=2000-01-01T{taken}:00"
-  @volunteer.call_with_bytes("POST", path, jpeg("{camera} at {taken}"))
+  send_upload(@volunteer, camera, "2000-01-01T{taken}:00", jpeg("{camera} at {taken}"))
 }
 
 pub fn animals_form(animals: List<Text>) -> Text { json.object().put("animals", animals).finish() }
@@ -156,6 +177,17 @@ pub fn PhotoDay.set_margin(self, margin_ms: Int) {
 }
 
 pub fn PhotoDay.publish(self) -> Reply { @staff.put("/days/{@id}/publication", "") }
+
+// The ids of the pictures in a list, in its order.
+pub fn listed_photos(by: TestClient, path: Str) -> List<Text> {
+  reply = by.get(path)
+  expect reply.status() == 200
+  List.filled_by(reply.int_at("photos.size"), i => reply.text_at("photos.{i}.id"))
+}
+
+pub fn gallery(by: TestClient, animal: Str) -> List<Text> {
+  listed_photos(by, "/animals/{animal}/gallery")
+}
 
 // Reviews the one doubtful picture as showing both animals, and publishes the day.
 pub fn Morning.published() -> Morning {

@@ -1,18 +1,15 @@
 import tasks
-import server/scenarios { Reply }
-import ./scenes { PhotoDay, created_id, jpeg, with_server }
+import server/scenarios
+import ./scenes { PhotoDay, created_id, jpeg, send_upload, with_server }
 
 with scenarios
-
-fn send(day: PhotoDay, camera: Str, taken_at: Str, file: [u8]) -> Reply {
-  path = "/cameras/{camera}/photos?filename=a.jpg&taken_at={taken_at}"
-  day.volunteer.call_with_bytes("POST", path, file)
-}
 
 test "a picture comes back as it was sent, until staff remove it" {
   with_server(() => {
     day = PhotoDay()
-    id = created_id(send(day, day.add_camera("Canon"), "2027:03:01+10:00:00", jpeg("rex")))
+    id = created_id(
+      send_upload(day.volunteer, day.add_camera("Canon"), "2027:03:01+10:00:00", jpeg("rex"))
+    )
     file = day.volunteer.get("/photos/{id}/file")
     expect file.bytes() == jpeg("rex") and file.header("content-type") == "image/jpeg"
     expect day.volunteer.delete("/photos/{id}").status() == 403
@@ -25,9 +22,11 @@ test "an upload needs a camera, a timestamp and a picture" {
   with_server(() => {
     day = PhotoDay()
     camera = day.add_camera("Canon")
-    expect send(day, "none", "2027-03-01T10:00:00", jpeg("rex")).status() == 404
-    expect send(day, camera, "noon", jpeg("rex")).text_at("field") == "taken_at"
-    expect send(day, camera, "2027-03-01T10:00:00", "<script>alert(1)</script>").status() == 415
+    expect send_upload(day.volunteer, "none", "2027-03-01T10:00:00", jpeg("rex")).status() == 404
+    expect send_upload(day.volunteer, camera, "noon", jpeg("rex")).text_at("field") == "taken_at"
+    expect send_upload(day.volunteer, camera, "2027-03-01T10:00:00", "<script>alert(1)</script>")
+        .status()
+      == 415
   })
 }
 
@@ -35,14 +34,15 @@ test "a file is kept once in a day, and can't have two timestamps or cameras" {
   with_server(() => {
     day = PhotoDay()
     (canon, nikon, ten) = (day.add_camera("Canon"), day.add_camera("Nikon"), "2027-03-01T10:00:00")
-    id = created_id(send(day, canon, ten, jpeg("rex")))
-    again = send(day, canon, ten, jpeg("rex"))
+    id = created_id(send_upload(day.volunteer, canon, ten, jpeg("rex")))
+    again = send_upload(day.volunteer, canon, ten, jpeg("rex"))
     expect again.status() == 200 and again.text_at("id") == id
-    expect send(day, nikon, ten, jpeg("rex")).text_at("error") == "already_uploaded"
-    expect send(day, canon, "2027-03-01T11:00:00", jpeg("rex")).status() == 409
+    expect send_upload(day.volunteer, nikon, ten, jpeg("rex")).text_at("error")
+      == "already_uploaded"
+    expect send_upload(day.volunteer, canon, "2027-03-01T11:00:00", jpeg("rex")).status() == 409
 
     // Another picture may have the same name and time.
-    expect created_id(send(day, canon, ten, jpeg("bo"))) != id
+    expect created_id(send_upload(day.volunteer, canon, ten, jpeg("bo"))) != id
   })
 }
 

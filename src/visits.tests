@@ -1,7 +1,6 @@
-import json
 import tasks
 import server/scenarios
-import ./scenes { PhotoDay, created_id, visit_form, with_server }
+import ./scenes { PhotoDay, created_id, dated_visit_form, visit_form, with_server }
 
 with scenarios
 
@@ -39,24 +38,19 @@ test "a visit that can't have happened is refused" {
   })
 }
 
-fn dated_form(animal: Str, entered_at: Str, left_at: Str?) -> Text {
-  form = json.object().put("animal", animal).put("entered_at", entered_at)
-  if left_at is some(end) { form.put("left_at", end).finish() } else { form.finish() }
-}
-
 test "a visit can't be corrected to last 12 hours or more, by its times as written" {
   with_server(() => {
     (day, ten) = (PhotoDay(), "2027-03-01T10:00:00Z")
     visit = created_id(day.log(day.rex, "10:00", "10:10"))
     log = day.volunteer.get("/days/{day.id}/visits").body
     for left_at in ["2072-03-01T10:10:00Z", "2027-03-01T22:00:00Z", "2027-03-01T17:00:00-05:00"] {
-      reply = day.staff.put("/visits/{visit}", dated_form(day.rex, ten, left_at))
+      reply = day.staff.put("/visits/{visit}", dated_visit_form(day.rex, ten, left_at))
       expect reply.status() == 400 and reply.text_at("error") == "long_visit"
       expect day.volunteer.get("/days/{day.id}/visits").body == log
     }
 
     day.set_margin(each(0, 600_000))
-    longest = dated_form(day.rex, ten, "2027-03-01T21:59:59.999Z")
+    longest = dated_visit_form(day.rex, ten, "2027-03-01T21:59:59.999Z")
     expect day.staff.put("/visits/{visit}", longest).status() == 200
     expect day.correct(visit, day.rex, "10:00", "21:59", margin_ms: 600_000).status() == 200
   })
@@ -66,12 +60,12 @@ test "a long visit can't be added, or made by closing an open one" {
   with_server(() => {
     day = PhotoDay()
     (path, year_ago) = ("/days/{day.id}/visits", "2026-03-01T10:30:00Z")
-    long = dated_form(day.rex, year_ago, "2027-03-01T10:40:00Z")
+    long = dated_visit_form(day.rex, year_ago, "2027-03-01T10:40:00Z")
     added = day.volunteer.post(path, long)
     expect added.status() == 400 and added.text_at("error") == "long_visit"
     expect day.volunteer.get(path).int_at("visits.size") == 0
 
-    visit = created_id(day.volunteer.post(path, dated_form(day.rex, year_ago, none)))
+    visit = created_id(day.volunteer.post(path, dated_visit_form(day.rex, year_ago, none)))
     closed = day.volunteer.put("/visits/{visit}", long)
     expect closed.status() == 400 and closed.text_at("error") == "long_visit"
     expect not day.volunteer.get(path).contains("left_at")
