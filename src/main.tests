@@ -16,6 +16,7 @@ fn set_up(name: Str) -> Customer {
     id: created_id(staff.post("/days", named("{name}'s day"))),
     rex: created_id(staff.post("/animals", named("{name}'s Rex"))),
     bo: created_id(staff.post("/animals", named("{name}'s Bo"))),
+    cy: created_id(staff.post("/animals", named("{name}'s Cy"))),
   }
 
   visit = created_id(day.log(day.rex, "10:00", none, margin_ms: 2_000))

@@ -12,7 +12,7 @@ test "two identifications sort the pictures, apart from the one at the changeove
     expect day.sorted_as(seen_rex) == "identified Rex"
     expect day.sorted_as(of_rex) == "automatic Rex"
     expect day.sorted_as(of_bo) == "automatic Bo"
-    expect day.sorted_as(changeover) == "doubtful ambiguous"
+    expect day.sorted_as(changeover) == "doubtful ambiguous Rex Bo"
 
     queue = day.staff.get("/days/{day.id}/photos?status=doubtful")
     expect queue.int_at("photos.size") == 1 and queue.text_at("photos.0.id") == changeover
@@ -38,7 +38,7 @@ test "correcting the log sorts the pictures again, and leaves people's choices a
 
     // Rex stayed on with Bo, so less is known about the clock.
     expect day.correct(rex_visit, day.rex, "10:00", "10:30").status() == 200
-    expect day.sorted_as(of_rex) == "doubtful ambiguous"
+    expect day.sorted_as(of_rex) == "doubtful ambiguous Rex Bo"
 
     // He was there all morning, and Bo only dropped in.
     expect day.correct(rex_visit, day.rex, "09:00", "11:00").status() == 200
@@ -62,7 +62,7 @@ test "a review adds no evidence about the clock" {
 
     // It does withdraw an identification that it disagrees with.
     expect day.review(seen_bo, [day.rex]).status() == 204
-    expect day.sorted_as(of_bo) == "doubtful ambiguous"
+    expect day.sorted_as(of_bo) == "doubtful ambiguous Rex Bo"
   })
 }
 

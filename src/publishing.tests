@@ -28,11 +28,11 @@ test "a contradictory clock holds a day back until the conflict is ended" {
     scene.expect_held_back_by("Canon")
     expect scene.gallery(day.rex).is_empty()
 
-    scene.review(25, [scene.cy])
+    scene.review(25, [scene.day.cy])
     expect scene.clock() == "narrowed -60000 to 59999"
     expect day.publish().status() == 200
     expect scene.gallery(day.rex) == [1, 9] and scene.gallery(day.bo).is_empty()
-    expect scene.gallery(scene.cy) == [25]
+    expect scene.gallery(scene.day.cy) == [25]
   })
 }
 
@@ -81,7 +81,7 @@ test "a refusal isn't kept under its idempotency key" {
     staff = scene.day.staff.with_header("idempotency-key", "publishing-the-spring-day")
     day = PhotoDay { ..scene.day, staff }
     expect day.publish().text_at("error") == "contradictory_clock"
-    scene.review(25, [scene.cy])
+    scene.review(25, [scene.day.cy])
     expect day.publish().status() == 200
   })
 }

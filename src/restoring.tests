@@ -45,7 +45,7 @@ fn is_download_of(reply: Reply, file: [u8]) -> Bool {
 test "sending a picture again restores its file, and changes nothing else" {
   with_server(() => {
     scene = HalfHour([1, 5, 9, 15, 25])
-    (day, site, id, file) = (scene.day, person("site", "site"), scene.photo(9), jpeg("9"))
+    (day, site, id, file) = (scene.day, person("site", "site"), scene.photo(9), jpeg("10:09:00"))
     for minute in [1, 9] { scene.identify(minute, [day.rex]) }
     expect day.publish().status() == 200
     listed = day.staff.get("/days/{day.id}/photos").body
@@ -125,7 +125,7 @@ test "a picture can be downloaded while it's sent again" {
   set_time_limit(120s)
   with_server(() => {
     scene = HalfHour([9])
-    (day, id, file) = (scene.day, scene.photo(9), jpeg("9"))
+    (day, id, file) = (scene.day, scene.photo(9), jpeg("10:09:00"))
     scene.identify(9, [day.rex])
     expect day.publish().status() == 200
     path = each("/photos/{id}/file", "/animals/{day.rex}/gallery/{id}")
@@ -148,7 +148,7 @@ test "whatever fails, a repeat never costs a picture its good file, and restores
   set_time_limit(120s)
   with_server(() => {
     scene = HalfHour([9])
-    (by, file, is_damaged) = (scene.day.volunteer, jpeg("9"), each(false, true))
+    (by, file, is_damaged) = (scene.day.volunteer, jpeg("10:09:00"), each(false, true))
     if is_damaged { damage(file, :cut_short) }
     reply = simulate(() => send_upload(by, scene.camera, nine, file))
     if reply.end is :status(200) or not is_damaged {

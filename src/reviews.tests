@@ -1,9 +1,9 @@
 // What a review does to its picture's identification, and so to the camera's other pictures.
 import json
 import tasks
-import server/scenarios { TestClient, kill, start }
+import server/scenarios { kill, start }
 import ./half_hour { HalfHour }
-import ./scenes { PhotoDay, animals_form, created_id, jpeg, named, person, with_server }
+import ./scenes { PhotoDay, animals_form, person, with_server }
 
 with scenarios
 
@@ -42,7 +42,8 @@ test "correcting the wrong pictures of a conflict ends it, and what's withdrawn 
 
     expect scene.clock() == "narrowed -300000 to 299999"
     expect scene.sorted_as(15) == "automatic Bo" and scene.sorted_as(25) == "automatic Cy"
-    for minute in [11, 19] { expect scene.sorted_as(minute) == "doubtful ambiguous" }
+    expect scene.sorted_as(11) == "doubtful ambiguous Rex Bo"
+    expect scene.sorted_as(19) == "doubtful ambiguous Bo Cy"
 
     scene.review(1, [scene.day.bo])
     expect scene.clock() == "narrowed -300000 to 299999"
@@ -52,8 +53,8 @@ test "correcting the wrong pictures of a conflict ends it, and what's withdrawn 
 test "a conflict shows what a reviewed picture was identified as, and not its review" {
   with_server(() => {
     scene = HalfHour.with_confirmed_conflict()
-    scene.review(5, [scene.day.rex, scene.cy])
-    report = scene.day.staff.get("/cameras/{scene.camera}")
+    scene.review(5, [scene.day.rex, scene.day.cy])
+    report = scene.report()
     expect report.json_at("conflict.1.animals") == json.encode([scene.day.rex])
   })
 }
@@ -71,7 +72,7 @@ fn HalfHour.with_one_left_out() -> HalfHour {
 test "leaving an identified picture out takes no other from the galleries" {
   with_server(() => {
     scene = HalfHour.with_one_left_out()
-    expect scene.gallery(scene.cy) == [25]
+    expect scene.gallery(scene.day.cy) == [25]
     expect scene.gallery(scene.day.bo) == [11, 15, 19]
     expect scene.gallery(scene.day.rex) == [1, 5]
     expect scene.day.staff.get("/animals/{scene.day.rex}/gallery/{scene.photo(9)}").status() == 404
@@ -90,7 +91,7 @@ test "an animal that a review adds isn't evidence, and withdrawing the choice ta
 
     expect scene.withdraw(staff, 9) == 204
     expect scene.clock() == "narrowed -60000 to 539999"
-    expect scene.sorted_as(9) == "doubtful ambiguous" and scene.identified_as(9) is none
+    expect scene.sorted_as(9) == "doubtful ambiguous Rex Bo" and scene.identified_as(9) is none
   })
 }
 
@@ -137,8 +138,8 @@ test "when two people review a picture at once, neither brings back what the oth
   with_server(() => {
     scene = HalfHour()
     PhotoDay { staff, rex, bo, .. } = scene.day
-    scene.identify(5, [rex, bo, scene.cy])
-    (people, forms) = ([staff, person("sam", "staff")], [[rex, bo], [rex, scene.cy]])
+    scene.identify(5, [rex, bo, scene.day.cy])
+    (people, forms) = ([staff, person("sam", "staff")], [[rex, bo], [rex, scene.day.cy]])
     statuses = simulate(only: [], () => {
       tasks.map_index(2, i => {
         people[i].put("/photos/{scene.photo(5)}/review", animals_form(forms[i])).status()

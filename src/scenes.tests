@@ -31,8 +31,15 @@ pub fn person(name: Str, role: Str) -> TestClient {
   log_in(name)
 }
 
-// A day with two animals, and a volunteer to work on it.
-pub data PhotoDay { staff: TestClient, volunteer: TestClient, id: Text, rex: Text, bo: Text }
+// A day with three animals, and people to work on it.
+pub data PhotoDay {
+  staff: TestClient,
+  volunteer: TestClient,
+  id: Text,
+  rex: Text,
+  bo: Text,
+  cy: Text,
+}
 
 pub fn PhotoDay.new() -> PhotoDay {
   staff = log_in("admin")
@@ -42,6 +49,7 @@ pub fn PhotoDay.new() -> PhotoDay {
     id: created_id(staff.post("/days", named("Spring"))),
     rex: created_id(staff.post("/animals", named("Rex"))),
     bo: created_id(staff.post("/animals", named("Bo"))),
+    cy: created_id(staff.post("/animals", named("Cy"))),
   }
 }
 
@@ -156,16 +164,18 @@ pub fn PhotoDay.correct(
   @staff.put("/visits/{visit}", visit_form(animal, entered, left, margin_ms))
 }
 
-// How a picture is sorted, as in "automatic Rex Bo" or "doubtful ambiguous".
+// How a picture is sorted, as in "automatic Rex Bo". A doubtful one has its doubt and its
+// candidates, as in "doubtful ambiguous Rex Bo".
 pub fn PhotoDay.sorted_as(self, photo: Str) -> Text {
   reply = @volunteer.get("/photos/{photo}")
   var words: List<Text> = [reply.text_at("status")]
   if words[0] == "doubtful" { words.push(reply.text_at("doubt")) }
-  for i in 0..reply.int_at("animals.size") {
-    words.push(reply.text_at("animals.{i}").replace(@rex, "Rex").replace(@bo, "Bo"))
+  words.append(json.decode<List<Text>>(reply.json_at("animals")))
+  if reply.contains("candidates") {
+    words.append(json.decode<List<Text>>(reply.json_at("candidates")))
   }
 
-  words.join(" ")
+  words.join(" ").replace(@rex, "Rex").replace(@bo, "Bo").replace(@cy, "Cy")
 }
 
 pub fn margin_form(margin_ms: Int) -> Text { json.object().put("margin_ms", margin_ms).finish() }

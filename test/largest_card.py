@@ -13,7 +13,7 @@ def upload(camera, taken, contents):
 
 
 def rough_day():
-    """Returns the day of src/rough_day.tests, with four of its nine pictures doubtful."""
+    """Returns the day of `with_rough_log` in src/half_hour.tests, with four of its nine pictures doubtful."""
     day = create("/days", {"name": "Spring"})
     call("PUT", f"/days/{day}/margin", {"margin_ms": 30_000})
     animals = {name: create("/animals", {"name": name}) for name in VISITS}
