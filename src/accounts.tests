@@ -23,13 +23,13 @@ test "someone who is removed loses access at once, and staff can't remove each o
     sue = scenes.log_in("sue")
     expect sam.delete("/accounts/{sue_id}").status() == 403
     expect sue.get("/accounts").status() == 200
-    expect scenes.log_in("admin").delete("/accounts/{sue_id}").status() == 204
+    expect scenes.log_in("owner").delete("/accounts/{sue_id}").status() == 204
     expect sue.get("/accounts").status() == 401
   })
 }
 
 fn account_path(name: Str) -> Text {
-  listed = scenes.log_in("admin").get("/accounts")
+  listed = scenes.log_in("owner").get("/accounts")
   for i in 0..listed.int_at("accounts.size") {
     if listed.text_at("accounts.{i}.name") == name {
       return "/accounts/{listed.text_at("accounts.{i}.id")}"
@@ -41,29 +41,29 @@ fn account_path(name: Str) -> Text {
 
 test "the owner removes an admin who has left, whose reviews stay" {
   with_server(() => {
-    (day, owner) = (PhotoDay(), scenes.log_in("admin"))
+    (day, owner) = (PhotoDay(), scenes.log_in("owner"))
     (ada, abe) = (person("ada", "admin"), person("abe", "admin"))
     photo = created_id(day.upload(day.add_camera("Canon"), "10:00"))
     expect abe.put("/photos/{photo}/review", animals_form([day.rex])).status() == 204
 
     expect ada.delete(account_path("abe")).status() == 403
-    expect ada.delete(account_path("admin")).status() == 403
+    expect ada.delete(account_path("owner")).status() == 403
     expect owner.delete(account_path("abe")).status() == 204
     expect abe.get("/accounts").status() == 401
     expect anonymous().post("/login", `{"name":"abe","password":"abe password"}`).status() == 401
     expect day.sorted_as(photo) == "reviewed Rex"
 
-    login = anonymous().post("/login", `{"name":"admin","password":"admin password"}`)
+    login = anonymous().post("/login", `{"name":"owner","password":"owner password"}`)
     expect login.text_at("role") == "owner"
     for by in [owner, ada] { expect add_account(by, "otto", "owner").status() == 403 }
-    expect owner.get("/accounts").int_at("accounts.size") == 3
+    expect owner.get("/accounts").int_at("accounts.size") == 4
   })
 }
 
 // This and the next go through `Role.all`, so they cover any role that's added later.
 test "whatever account a request can add, the first account can remove" {
   with_server(() => {
-    first = scenes.log_in("admin")
+    first = scenes.log_in("owner")
     for role in Role.all {
       reply = add_account(first, "new-{role.name}", role.name)
       if reply.status() == 403 { continue }
@@ -94,15 +94,15 @@ test "only staff of a higher role remove an account, which then loses its access
 
 test "a new owner neither removes nor demotes the first" {
   with_server(() => {
-    expect account_with(:owner, "otto").delete(account_path("admin")).status() == 403
-    login = anonymous().post("/login", `{"name":"admin","password":"admin password"}`)
+    expect account_with(:owner, "otto").delete(account_path("owner")).status() == 403
+    login = anonymous().post("/login", `{"name":"owner","password":"owner password"}`)
     expect login.text_at("role") == "owner"
   })
 }
 
 test "an admin who adds an account while being removed either gets it listed, or adds none" {
   with_server(() => {
-    (owner, abe) = (scenes.log_in("admin"), person("abe", "admin"))
+    (owner, abe) = (scenes.log_in("owner"), person("abe", "admin"))
     path = account_path("abe")
     (added, (removed, listed)) = simulate(only: [], () => {
       tasks.all(

@@ -3,9 +3,8 @@ import json
 import server/scenarios { Reply, TestClient, anonymous, as_user }
 import ./main
 
-// The first account is named admin, and its role is owner.
 pub fn with_server(scene: fn()) {
-  scenarios.run(main.main, settings: ["ADMIN_NAME=admin", "ADMIN_PASSWORD=admin password"], scene)
+  scenarios.run(main.main, settings: ["ADMIN_NAME=owner", "ADMIN_PASSWORD=owner password"], scene)
 }
 
 pub fn log_in(name: Str) -> TestClient {
@@ -27,7 +26,7 @@ pub fn add_account(by: TestClient, name: Str, role: Str) -> Reply {
 
 // Has the owner add someone, who then logs in.
 pub fn person(name: Str, role: Str) -> TestClient {
-  expect add_account(log_in("admin"), name, role).status() == 201
+  expect add_account(log_in("owner"), name, role).status() == 201
   log_in(name)
 }
 
@@ -42,7 +41,7 @@ pub data PhotoDay {
 }
 
 pub fn PhotoDay.new() -> PhotoDay {
-  staff = log_in("admin")
+  staff = person("stella", "staff")
   PhotoDay {
     staff,
     volunteer: person("vera", "volunteer"),
