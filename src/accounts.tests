@@ -1,5 +1,5 @@
 import tasks
-import server/scenarios { TestClient, anonymous, kill, start }
+import server/scenarios { TestClient, anonymous, as_user, kill, start, wait }
 import ./scenes { PhotoDay, add_account, animals_form, created_id, person, with_server }
 
 with scenarios
@@ -126,5 +126,37 @@ test "a new password replaces the one that staff chose" {
     expect anonymous().post("/login", `{"name":"vera","password":"vera password"}`).status() == 401
     login = anonymous().post("/login", `{"name":"vera","password":"only I know this"}`)
     expect login.text_at("role") == "volunteer"
+  })
+}
+
+fn is_signed_in(client: TestClient) -> Bool {
+  status = client.get("/animals").status()
+  expect status is 200 | 401
+  status == 200
+}
+
+test "a token ends with a new password, with 20 later logins, or with its own logout" {
+  with_server(() => {
+    first = person("site", "site")
+    change = `{"old_password":"site password","new_password":"only I know this"}`
+    renewed = as_user("site").with_login(first.put("/me/password", change))
+    expect not is_signed_in(first) and is_signed_in(renewed)
+
+    login = `{"name":"site","password":"only I know this"}`
+    later = List.filled_by(20, _ => as_user("site").with_login(anonymous().post("/login", login)))
+    expect not is_signed_in(renewed) and later.all(client => is_signed_in(client))
+
+    expect later[0].post("/logout", "").status() == 204
+    expect not is_signed_in(later[0]) and is_signed_in(later[1])
+  })
+}
+
+test "a token ends 30 days after its login, even if it's in use" {
+  with_server(() => {
+    site = person("site", "site")
+    wait(30 * 24h - 1m)
+    expect is_signed_in(site)
+    wait(2m)
+    expect not is_signed_in(site)
   })
 }

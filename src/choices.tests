@@ -1,6 +1,7 @@
+import json
 import tasks
 import server/scenarios
-import ./scenes { PhotoDay, animals_form, created_id, person, with_server }
+import ./scenes { PhotoDay, animals_form, created_id, named, person, with_server }
 
 with scenarios
 
@@ -14,6 +15,17 @@ test "an identification names real animals, and a review may name none" {
     expect day.review(photo, ["nobody"]).status() == 400
     expect day.review(photo, []).status() == 204
     expect day.volunteer.put("/photos/{photo}/review", animals_form([])).status() == 403
+  })
+}
+
+test "a review names at most 20 animals" {
+  with_server(() => {
+    day = PhotoDay()
+    photo = created_id(day.upload(day.add_camera("Canon"), "10:00"))
+    twenty = List.filled_by(20, i => created_id(day.staff.post("/animals", named("Pet {i}"))))
+    expect day.review(photo, twenty).status() == 204
+    expect day.review(photo, twenty + [day.rex]).status() == 400
+    expect day.staff.get("/photos/{photo}").json_at("animals") == json.encode(twenty.sorted())
   })
 }
 

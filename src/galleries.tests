@@ -1,6 +1,11 @@
+import codec
+import sha256
 import server/scenarios { anonymous }
 import server/two_worlds
-import ./scenes { Morning, PhotoDay, created_id, gallery, jpeg, named, person, with_server }
+import ./half_hour { HalfHour }
+import ./scenes {
+  Morning, PhotoDay, created_id, gallery, jpeg, named, person, send_upload, with_server,
+}
 
 with scenarios
 
@@ -57,6 +62,56 @@ test "a picture that becomes doubtful leaves the gallery, and people's choices s
     expect day.review(of_rex, [day.rex]).status() == 204
     expect day.review(changeover, []).status() == 204
     expect gallery(site, day.rex) == [of_rex, seen_rex]
+  })
+}
+
+test "removing an identified picture can empty the galleries, and its file doesn't refill them" {
+  with_server(() => {
+    scene = HalfHour([1, 5, 9, 15, 25])
+    day = scene.day
+    for minute in [1, 9] { scene.identify(minute, [day.rex]) }
+    expect day.publish().status() == 200
+    expect scene.galleries() == [[1, 5, 9], [15], [25]]
+
+    expect day.staff.delete("/photos/{scene.photo(9)}").status() == 204
+    expect scene.clock() == "narrowed -60000 to 539999"
+    for minute in [5, 15, 25] {
+      expect scene.sorted_as(minute).starts_with("doubtful ambiguous")
+    }
+
+    expect day.staff.get("/days/{day.id}").json_at("is_published") == "true"
+    expect scene.galleries() == [[1], [], []]
+
+    again =
+      created_id(send_upload(day.staff, scene.camera, "2027-03-01T10:09:00", jpeg("10:09:00")))
+    expect again != scene.photo(9) and day.sorted_as(again) == "doubtful ambiguous Rex Bo"
+    expect scene.galleries() == [[1], [], []]
+  })
+}
+
+test "a PNG and a WebP reach the gallery as what they are, whatever their names, but no GIF does" {
+  with_server(() => {
+    HalfHour { day, camera, .. } = HalfHour([])
+    pictures = [
+      ("image/png", concat([[u8(0x89)], "PNG\r\n", [u8(0x1a)], "\nrex"])),
+      ("image/webp", concat(["RIFF", [u8(11), 0, 0, 0], "WEBPVP8 rex"])),
+    ]
+    for minute, (_, file) in pictures {
+      reply = send_upload(day.volunteer, camera, "2027-03-01T10:0{minute}:00", file, "A.JPG")
+      expect day.review(created_id(reply), [day.rex]).status() == 204
+    }
+
+    expect send_upload(day.volunteer, camera, "2027-03-01T10:02:00", "GIF89a rex").status() == 415
+    expect day.publish().status() == 200
+
+    site = person("site", "site")
+    listed = site.get("/animals/{day.rex}/gallery")
+    expect listed.int_at("photos.size") == 2
+    for i, (media_type, file) in pictures {
+      expect listed.text_at("photos.{i}.media_type") == media_type
+      expect listed.text_at("photos.{i}.sha256") == codec.hex(sha256.sha256(file))
+      expect site.get(listed.text_at("photos.{i}.url")).bytes() == file
+    }
   })
 }
 

@@ -80,6 +80,25 @@ test "leaving an identified picture out takes no other from the galleries" {
   })
 }
 
+test "a wrong identification still counts once its picture is left out, until it's withdrawn" {
+  with_server(() => {
+    scene = HalfHour([11, 15, 19])
+    PhotoDay { staff, rex, .. } = scene.day
+    for minute in [11, 19] {
+      scene.identify(minute, [rex])
+      scene.review(minute, [])
+    }
+
+    expect scene.clock() == "narrowed -660000 to -540001"
+    expect scene.day.publish().status() == 200
+    expect scene.gallery(rex) == [15]
+
+    for minute in [11, 19] { expect scene.withdraw(staff, minute) == 204 }
+    for minute in [11, 15, 19] { expect scene.sorted_as(minute) == "doubtful no_evidence" }
+    expect scene.gallery(rex).is_empty()
+  })
+}
+
 test "an animal that a review adds isn't evidence, and withdrawing the choice takes both away" {
   with_server(() => {
     scene = HalfHour.with_one_left_out()

@@ -1,6 +1,6 @@
 import tasks
-import server/scenarios
-import ./scenes { PhotoDay, created_id, jpeg, send_upload, with_server }
+import server/scenarios { kill, start }
+import ./scenes { PhotoDay, created_id, jpeg, named, send_upload, with_server }
 
 with scenarios
 
@@ -43,6 +43,39 @@ test "a file is kept once in a day, and can't have two timestamps or cameras" {
 
     // Another picture may have the same name and time.
     expect created_id(send_upload(day.volunteer, canon, ten, jpeg("bo"))) != id
+  })
+}
+
+test "an upload ignores its idempotency key" {
+  with_server(() => {
+    day = PhotoDay()
+    (camera, ten) = (day.add_camera("Canon"), "2027-03-01T10:00:00")
+    keyed = day.volunteer.with_header("idempotency-key", "the first upload")
+    id = created_id(send_upload(keyed, camera, ten, jpeg("rex"), "A.JPG"))
+    again = send_upload(keyed, camera, ten, jpeg("rex"), "B.JPG")
+    expect again.status() == 200
+    expect again.text_at("id") == id and again.text_at("filename") == "A.JPG"
+
+    expect send_upload(keyed, camera, ten, jpeg("bo"), "A.JPG").status() == 201
+    expect day.staff.get("/days/{day.id}/photos").int_at("photos.size") == 2
+  })
+}
+
+test "a file that's in two days outlasts its removal from one" {
+  with_server(() => {
+    spring = PhotoDay()
+    summer = PhotoDay { ..spring, id: created_id(spring.staff.post("/days", named("Summer"))) }
+    ids = [spring, summer].map(day => {
+      camera = day.add_camera("Canon")
+      created_id(send_upload(day.volunteer, camera, "2027-03-01T10:00:00", jpeg("rex")))
+    })
+
+    expect ids[0] != ids[1]
+    expect spring.staff.delete("/photos/{ids[0]}").status() == 204
+    kill()
+    start([])
+    file = summer.volunteer.get("/photos/{ids[1]}/file")
+    expect file.status() == 200 and file.bytes() == jpeg("rex")
   })
 }
 
