@@ -174,14 +174,17 @@ pub spec fn needs_review(state: State, day: Str) -> Bool {
 
 // Whether no offset fits the picture's camera, and it would go to a gallery on an identification
 // alone.
-pub spec fn is_disputed(state: State, photo: Photo) -> Bool {
+pub spec fn rests_on_contradiction(state: State, photo: Photo) -> Bool {
   photo.choice?.kind is some(:identification)
     and every offset: Int { not offset_fits(state, photo.day, photo.camera, offset) }
 }
 
-pub spec fn has_dispute(state: State, day: Str) -> Bool {
+// Whether one of the day's contradictory cameras has an identified picture that isn't reviewed.
+pub spec fn is_held_back_by_clock(state: State, day: Str) -> Bool {
   any id: Text {
-    state.photos.row(id) is some(photo) and photo.day == day and is_disputed(state, photo)
+    state.photos.row(id) is some(photo)
+      and photo.day == day
+      and rests_on_contradiction(state, photo)
   }
 }
 

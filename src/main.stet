@@ -1,7 +1,5 @@
 // Sorts a shelter's photo day by animal. NOTES.md lists the rules that must always hold.
 import cores
-import error
-import json
 import settings
 import system
 import server/attachments
@@ -18,6 +16,7 @@ import ./choices
 import ./days
 import ./galleries
 import ./photos
+import ./publishing
 import ./sorting { Sorter }
 import ./state { database }
 import ./uploads
@@ -53,6 +52,7 @@ fn add_routes(edit router: http.Router<Text>) {
   accounts.add_routes(edit router)
   animals.add_routes(edit router)
   days.add_routes(edit router)
+  publishing.add_routes(edit router)
   visits.add_routes(edit router)
   cameras.add_routes(edit router)
   uploads.add_routes(edit router)
@@ -64,16 +64,6 @@ fn add_routes(edit router: http.Router<Text>) {
 
 fn sign_in(request: http.SignInRequest) -> auth.SignIn<Text> {
   members.identify_caller(request, database.members())
-}
-
-// An error's own message is logged, so it can't have a camera's name. That comes in a sentence.
-fn error_response(request: http.Request, failure: error.Error) -> http.Response {
-  if failure.client_code() != "contradictory_clock" { return http.coded_errors(request, failure) }
-  (sentence, values) = failure.sentence() else panic("that refusal names its camera")
-  var message = sentence
-  for (name, value) in values { message = message.replace("\{{name}}", value) }
-  body = json.object().put("error", failure.client_code()).put("message", message)
-  http.json(failure.status, body.finish())
 }
 
 pub fn main() {
@@ -92,7 +82,7 @@ pub fn main() {
         port,
         http_config,
         sign_in,
-        error_response,
+        http.coded_errors,
         add_routes,
         store: database.upkeep(),
       )
@@ -102,4 +92,6 @@ pub fn main() {
 
 // Sorting can be slow, and every writer waits for a change. So the only change that sorts is
 // publishing, which is for staff, and whose check can't be done apart from it.
-claim before Sorter.for_cameras inside saved_state.Database.read, days.publish_if_reviewed { true }
+claim before Sorter.for_cameras inside saved_state.Database.read, publishing.publish_if_ready {
+  true
+}

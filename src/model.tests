@@ -128,7 +128,7 @@ fn Model.sort(self, photo: ModelPhoto) -> Sorted {
 }
 
 // The cameras that are contradictory and have an identified picture.
-fn Model.disputed_lenses(self) -> List<Lens> {
+fn Model.lenses_holding_back(self) -> List<Lens> {
   Lens.all.filter(lens => {
     @offsets(lens).is_empty()
       and @photos.any(photo => photo.lens == lens and @sort(photo).status == "identified")
@@ -251,12 +251,12 @@ fn Run.leave_out(edit self, doubts: List<Text>) {
 }
 
 fn Run.publish(edit self) {
-  (reply, disputed) = (@day.publish(), @model.disputed_lenses())
+  (reply, holding_back) = (@day.publish(), @model.lenses_holding_back())
   if @model.photos.any(photo => @model.sort(photo).doubt is not none) {
     expect reply.status() == 409 and reply.text_at("error") == "needs_review"
-  } else if not disputed.is_empty() {
+  } else if not holding_back.is_empty() {
     expect reply.status() == 409 and reply.text_at("error") == "contradictory_clock"
-    expect disputed.any(lens => reply.text_at("message").contains(@cameras[Int(lens)]))
+    expect holding_back.any(lens => reply.text_at("message").contains(@cameras[Int(lens)]))
   } else {
     expect reply.status() == 200
     @model.is_published = true

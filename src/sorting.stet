@@ -214,9 +214,9 @@ pub fn Sorter.assign(self, photo: Photo) -> Assignment {
 }
 
 // Whether the picture is identified and not reviewed, though its camera is contradictory.
-pub fn Sorter.is_disputed(self, photo: Photo) -> Bool {
+pub fn Sorter.rests_on_contradiction(self, photo: Photo) -> Bool {
   proved require photo.day == @day
-  claim result == facts.is_disputed(@state, photo)
+  claim result == facts.rests_on_contradiction(@state, photo)
 
   if photo.choice?.kind is not some(:identification) { return false }
   evidence = @evidence(photo.camera)

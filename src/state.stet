@@ -190,7 +190,7 @@ pub State is saved_state.Stored {
     if not tx.skips_proof {
       proved require every day: Text {
         if facts.is_published(after, day) and not facts.is_published(before, day) {
-          not facts.needs_review(after, day) and not facts.has_dispute(after, day)
+          not facts.needs_review(after, day) and not facts.is_held_back_by_clock(after, day)
         }
       }
 
