@@ -1,5 +1,6 @@
 // Photo days. Each has its own log, cameras and pictures.
 import error
+import format { Flat }
 import json { Json }
 import server/http { Created, Reply, Request, Response, Staff }
 import server/verbs { Verbs }
@@ -42,7 +43,7 @@ fn list(_: Volunteer, request: Request, paging: Paging) -> DayList {
 }
 
 pub data Tally { identified: Int, reviewed: Int, automatic: Int, doubtful: Int }
-data Progress is Json { id: Text, name: Text, is_published: Bool, margin_ms: Margin, photos: Tally }
+data Progress is Json { day: Flat<DayView>, photos: Tally }
 
 pub fn tally(state: State, sorter: Sorter) -> Tally {
   proved require identical(sorter.state, state)
@@ -62,8 +63,8 @@ pub fn tally(state: State, sorter: Sorter) -> Tally {
 
 fn show(_: Volunteer, request: Request, id: Str) -> Progress {
   database.read(request, state => {
-    Day { name, is_published, margin } = error.found(state.days.get(id))
-    Progress { id, name, is_published, margin_ms: margin, photos: tally(state, Sorter(state, id)) }
+    day = error.found(state.days.get(id))
+    Progress { day: Flat(view(id, day)), photos: tally(state, Sorter(state, id)) }
   })
 }
 

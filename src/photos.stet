@@ -1,12 +1,13 @@
 // Shows how each picture is sorted. A day's doubtful pictures are the queue for review.
 import error
+import format { Flat }
 import json { Json }
 import server/http { Request }
 import server/verbs { Verbs }
 import ./access { Volunteer }
 import ./camera_time
 import ./facts
-import ./paging { PageSize }
+import ./paging { Paging }
 import ./sorting { Sorter, Status }
 import ./state { database, Photo, State }
 import ./verdicts { Doubt }
@@ -75,7 +76,7 @@ fn show(_: Volunteer, request: Request, id: Str) -> PhotoView {
   })
 }
 
-data Wanted is http.Query { status: Status?, from: Text = "", limit: PageSize = 200 }
+data Wanted is http.Query { status: Status?, paging: Flat<Paging> }
 data PhotoList is Json { photos: List<PhotoView>, next: Text? }
 
 // The pictures come a camera at a time, in the order they were taken.
@@ -83,8 +84,9 @@ fn list(_: Volunteer, request: Request, id: Str, wanted: Wanted) -> PhotoList {
   database.read(request, state => {
     _ = error.found(state.days.get(id))
     sorter = Sorter(state, id)
+    Paging { from, limit } = wanted.paging.value
     rows = state.photos.all_by(it => it.order).under(id)
-    page = rows.page(wanted.from, wanted.limit, (photo_id, photo) => {
+    page = rows.page(from, limit, (photo_id, photo) => {
       if photo.day != id { panic("the index has a picture under its own day") }
       if wanted.status is some(status) and sorter.assign(photo).status != status { return none }
       view(photo_id, photo, sorter)
