@@ -1,6 +1,9 @@
-// These tests break each rule in `State.rules` on purpose. The routes never do, so nothing else
+// These tests break each of the store's rules on purpose. The routes never do, so nothing else
 // would notice if a rule were weakened or removed.
+import server/attachments
 import ./access { Role }
+import ./state { Animal, AnimalIds, Camera, Choice, Day, Photo, Visit }
+import ./yard { Stay }
 
 fn add_visit(edit state: State, id: Int) {
   state.visits.put("{id}", Visit {
