@@ -209,8 +209,7 @@ fn list(_: Volunteer, request: Request, id: Str) -> CameraList {
   })
 }
 
-// The harm that must never happen. A log that's within its margins casts no doubt on true
-// identifications.
+// Rule 10. A log that's within its margins casts no doubt on true identifications.
 pub proof fn the_truth_never_conflicts(
   state: State,
   id: Str,

@@ -79,7 +79,7 @@ spec fn is_rest_as_before(before: State, after: State, id: Str) -> Bool {
 }
 
 fn save_review(edit state: State, tx: Tx, id: Str, animals: AnimalIds) {
-  // The harm that must never happen. Leaving a picture out, or confirming it, affects nothing else.
+  // Rule 8. Leaving a picture out, or confirming it, affects nothing else.
   claim if (old state).photos.row(id) is some(photo)
       and (animals.is_empty()
         or every animal in facts.identified_as(photo) { animals.has(animal) }) {
@@ -123,7 +123,7 @@ fn photos_with_doubts(state: State, day: Str, doubts: [Doubt]) -> List<Text> {
     }
   }
 
-  // The harm that must never happen. No animal loses a picture, and no card is dropped by accident.
+  // No animal loses a picture, and no card is dropped by accident.
   claim if succeeds {
     every id in result {
       state.photos.row(id) is some(photo)
@@ -161,7 +161,7 @@ fn leave_out_unchosen(edit state: State, tx: Tx, ids: [Text]) -> Int {
 
   claim if succeeds { are_left_out(old state, state, ids, tx.user_id) }
 
-  // The harm that must never happen, whichever pictures were picked.
+  // Rule 11. Whichever pictures were picked, nobody's choice is replaced, and no clock changes.
   claim every id: Text {
     if (old state).photos.row(id) is some(photo) and photo.choice is not none {
       state.photos.row(id) == photo

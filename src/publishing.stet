@@ -82,8 +82,7 @@ fn publish_if_ready(edit state: State, tx: Tx, id: Str) -> Response {
   claim if succeeds { not facts.needs_review(state, id) }
   claim if succeeds { not facts.is_held_back_by_clock(state, id) }
 
-  // The harm that must never happen. No picture goes out on evidence that can't all be right,
-  // unless staff have looked at it.
+  // No picture goes out on evidence that can't all be right, unless staff have looked at it.
   claim if succeeds {
     every photo_id: Text {
       if (old state).photos.row(photo_id) is some(photo) and photo.day == id {

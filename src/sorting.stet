@@ -224,9 +224,9 @@ pub fn Sorter.rests_on_contradiction(self, photo: Photo) -> Bool {
   not evidence.sightings.is_empty() and evidence.offsets.first() is none
 }
 
-// The harm that must never happen. If the stored log and this camera's identifications are true,
-// then whatever its real error is, a picture goes to just the animals that were in the yard.
-pub proof fn never_the_wrong_animal(sorter: Sorter, photo: Photo, real_offset: Int) {
+// Rule 1. Whichever offset that fits is the camera's real one, an automatic picture goes to just
+// the animals that the log has in the yard then.
+pub proof fn every_fitting_offset_agrees(sorter: Sorter, photo: Photo, real_offset: Int) {
   require photo.day == sorter.day
   require facts.offset_fits(sorter.state, photo.day, photo.camera, real_offset)
 
@@ -238,8 +238,9 @@ pub proof fn never_the_wrong_animal(sorter: Sorter, photo: Photo, real_offset: I
   }
 }
 
-// The same if the log is only true to within its margins.
-pub proof fn a_rough_log_does_no_harm(
+// Rule 10. If the log is within its margins of the truth, and this camera's identifications are
+// true, an automatic picture goes to just the animals that were really in the yard.
+pub proof fn assigns_who_was_really_there(
   sorter: Sorter,
   photo: Photo,
   truth: Map<Text, facts.RealTimes>,

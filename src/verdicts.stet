@@ -141,19 +141,3 @@ pub fn Evidence.candidates(self, taken: Instant) -> List<Text> {
     copy animal
   })
 }
-
-// The harm that must never happen. If the handlers and those who identified pictures told the
-// truth, then whatever the camera's real error is, no picture goes to an animal that wasn't there.
-pub proof fn never_the_wrong_animal(evidence: Evidence, real_offset: Int, taken: Instant) {
-  require every sighting in evidence.sightings {
-    every animal in sighting.animals {
-      is_in_yard(evidence.yard.log.stays, animal, sighting.taken + real_offset)
-    }
-  }
-
-  claim if evidence.verdict(taken) is :certain(animals) {
-    every animal in animals {
-      is_in_yard(evidence.yard.log.stays, animal, taken + real_offset)
-    }
-  }
-}
