@@ -102,6 +102,18 @@ pub spec fn would_fit(state: State, day: Str, camera: Str, margin: Int) -> Bool 
   any offset: Int { fits_with_margin(state, day, camera, margin, offset) }
 }
 
+// Whether the same offsets fit each clock, at any margin.
+pub spec fn are_clocks_as_before(before: State, after: State) -> Bool {
+  every camera: Text { has_evidence(after, camera) == has_evidence(before, camera) }
+    and every day: Text, camera: Text, offset: Int {
+      offset_fits(after, day, camera, offset) == offset_fits(before, day, camera, offset)
+    }
+    and every day: Text, camera: Text, margin: Int, offset: Int {
+      fits_with_margin(after, day, camera, margin, offset)
+        == fits_with_margin(before, day, camera, margin, offset)
+    }
+}
+
 // Whether the evidence is enough. Some offset fits and gives an animal, all that fit give the same
 // ones, and none puts the picture in a visit that's still open, or near a logged time.
 pub spec fn is_settled(state: State, photo: Photo) -> Bool {

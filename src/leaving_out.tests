@@ -1,5 +1,5 @@
-// Leaving out a day's doubtful pictures in one request. With the rough log and a margin of 30 s,
-// 5, 15 and 25 are automatic, 9 and 30 are near_changeover, 20 is ambiguous, and 35 is empty_yard.
+// With the rough log and a margin of 30 s, pictures 5, 15 and 25 are automatic, 9 and 30 are
+// near_changeover, 20 is ambiguous, and 35 is empty_yard.
 import tasks
 import server/scenarios { Reply, kill, start }
 import ./half_hour { HalfHour }

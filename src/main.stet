@@ -15,6 +15,7 @@ import ./cameras
 import ./choices
 import ./days
 import ./galleries
+import ./leaving_out
 import ./photos
 import ./publishing
 import ./sorting { Sorter }
@@ -57,6 +58,7 @@ fn add_routes(edit router: http.Router<Text>) {
   cameras.add_routes(edit router)
   uploads.add_routes(edit router)
   choices.add_routes(edit router)
+  leaving_out.add_routes(edit router)
   photos.add_routes(edit router)
   galleries.add_routes(edit router)
   router.health("/healthz", () => true)
