@@ -7,7 +7,7 @@ import server/http { Request, Response, Staff }
 import server/saved_state { Tx }
 import server/verbs { Verbs }
 import ./access { Volunteer }
-import ./cameras { CameraView }
+import ./clock_reports { CameraView }
 import ./facts
 import ./state { database, AnimalIds, Choice, State }
 
@@ -46,7 +46,10 @@ fn identify(by: Volunteer, request: Request, id: Str, form: ChoiceForm) -> Camer
     http.empty(204)
   })
 
-  database.read(request, state => cameras.report(state, error.found(state.photos.get(id)).camera))
+  database.read(
+    request,
+    state => clock_reports.report(state, error.found(state.photos.get(id)).camera),
+  )
 }
 
 // Whether the same offsets fit each clock, and every picture but this one is sorted as it was.

@@ -4,10 +4,10 @@ import json { Json }
 import server/attachments
 import server/http { Request, SignedIn }
 import server/verbs { Verbs }
+import ./downloads
 import ./facts
 import ./sorting { Sorter }
 import ./state { database, Photo, State }
-import ./uploads
 
 pub fn add_routes(edit router: http.Router<Text>) {
   // Volunteers can make an unpublished day slow to sort, and the site must never wait for that.
@@ -164,7 +164,7 @@ fn download(_: SignedIn<Text>, edit out: http.Stream, request: Request, id: Str,
 
   claim never uses files except [attachments.show]
 
-  uploads.send_file(edit out, request, () => {
+  downloads.send_file(edit out, request, () => {
     database.read(request, state => photo_in_gallery(state, id, photo_id))
   })
 }

@@ -14,6 +14,7 @@ import ./animals
 import ./cameras
 import ./choices
 import ./days
+import ./downloads
 import ./galleries
 import ./leaving_out
 import ./photos
@@ -31,13 +32,13 @@ const store_options = saved_state.Options {
 fn add_routes(edit router: http.Router<Text>) {
   // Only these routes can reach a picture's file, so a new one can't go round the gallery's check.
   claim never uses saved_state.Database.upload_folder except [
+    downloads.show,
     galleries.download,
-    uploads.show,
     uploads.upload,
   ]
   claim never uses files except [
+    downloads.show,
     galleries.download,
-    uploads.show,
     uploads.upload,
     saved_state.Store,
   ]
@@ -57,6 +58,7 @@ fn add_routes(edit router: http.Router<Text>) {
   visits.add_routes(edit router)
   cameras.add_routes(edit router)
   uploads.add_routes(edit router)
+  downloads.add_routes(edit router)
   choices.add_routes(edit router)
   leaving_out.add_routes(edit router)
   photos.add_routes(edit router)

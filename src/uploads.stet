@@ -1,5 +1,5 @@
-// The pictures' files. A card is uploaded as one request for each file, so a broken connection
-// loses only one, and the whole card can safely be sent again.
+// Adding and removing pictures. A card is uploaded as one request for each file, so a broken
+// connection loses only one, and the whole card can safely be sent again.
 import error
 import json { Json }
 import server/attachments
@@ -14,7 +14,6 @@ import ./state { database, Name, Photo, State }
 const max_file_bytes = 64 << 20
 
 pub fn add_routes(edit router: http.Router<Text>) {
-  router.stream("GET /photos/:id/file", show)
   router.write("DELETE /photos/:id", remove)
 
   large = http.Options { max_body: max_file_bytes, stream_body: true, time_limit: 30m }
@@ -137,29 +136,6 @@ fn receipt(id: Str, photo: Photo) -> Receipt {
   claim result.id == id and result.sha256 == photo.file.sha256
 
   Receipt { id, filename: photo.filename, sha256: photo.file.sha256 }
-}
-
-// If a repeated upload replaces the file before it's opened, this finds the picture again.
-pub fn send_file(edit out: http.Stream, request: Request, find: fn() -> Photo fails error.Error) {
-  loop {
-    photo = find()
-    attachments.show(
-      request,
-      database.upload_folder(),
-      photo.file,
-      photo.media_type,
-      edit out,
-    ) catch e {
-      if out.status() == 0 and find().file != photo.file { continue }
-      fail e
-    }
-
-    return
-  }
-}
-
-fn show(_: Volunteer, edit out: http.Stream, request: Request, id: Str) {
-  send_file(edit out, request, () => error.found(database.state().photos.get(id)))
 }
 
 fn remove(caller: Staff<Text>, request: Request, id: Str) -> Response {
