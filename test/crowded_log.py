@@ -6,7 +6,7 @@ each identification of them all rules out 2,000 offsets, and a camera's leave so
 """
 import time
 
-from built_server import JPEG, call, create, each, log_in, stamp, start
+from built_server import JPEG, Server, call, create, each, stamp, upload
 
 ANIMALS, ROUNDS, CAMERAS, IDENTIFIED = 20, 100, 50, 200
 ROUND_MS, STAGGER_MS, SHUTTER_MS = 20_000, 700, 3
@@ -24,16 +24,15 @@ def within(seconds, method, path, *args, **options):
     return reply
 
 
-def upload(camera, i):
-    path = f"/cameras/{camera}/photos?filename=IMG.JPG&taken_at={stamp(i * SHUTTER_MS / 1000)}"
-    return create(path, JPEG + f"{camera} {i}".encode())
+def take_picture(camera, i):
+    return upload(camera, stamp(i * SHUTTER_MS / 1000), JPEG + f"{camera} {i}".encode())
 
 
 def crowded_day(animals):
     """Returns the day, one of its cameras, and that camera's pictures."""
     day = create("/days", {"name": "Crowded"})
     cameras = [create(f"/days/{day}/cameras", {"name": f"Camera {i}"}) for i in range(CAMERAS)]
-    photos = each(lambda i: upload(cameras[i // IDENTIFIED], i % IDENTIFIED), range(CAMERAS * IDENTIFIED))
+    photos = each(lambda i: take_picture(cameras[i // IDENTIFIED], i % IDENTIFIED), range(CAMERAS * IDENTIFIED))
 
     # These are cheap while the log is empty.
     each(lambda photo: call("PUT", f"/photos/{photo}/identification", {"animals": animals}), photos)
@@ -49,16 +48,14 @@ def crowded_day(animals):
 
 def publish_a_picture_of(animal):
     day = create("/days", {"name": "Quiet"})
-    photo = upload(create(f"/days/{day}/cameras", {"name": "Canon"}), 0)
+    photo = take_picture(create(f"/days/{day}/cameras", {"name": "Canon"}), 0)
     call("PUT", f"/photos/{photo}/review", {"animals": [animal]}, 204)
     call("PUT", f"/days/{day}/publication")
     return photo
 
 
 def main():
-    server = start()
-    try:
-        log_in()
+    with Server():
         animals = [create("/animals", {"name": f"Pet {i}"}) for i in range(ANIMALS)]
         published = publish_a_picture_of(animals[0])
         day, camera, photos = crowded_day(animals)
@@ -92,8 +89,6 @@ def main():
         call("PUT", f"/visits/{next(iter(visits))}", {"animal": late, "entered_at": stamp(entered / 1000) + "Z"})
         report = within(20, "PUT", f"/photos/{photos[0]}/identification", {"animals": [late]})
         assert report["margin_needed_ms"] == entered - last, report
-    finally:
-        server.kill()
 
 
 main()

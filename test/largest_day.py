@@ -7,7 +7,7 @@ import hashlib
 import random
 from pathlib import Path
 
-from built_server import JPEG, all_photos, call, create, each, log_in, stamp, start, timed
+from built_server import JPEG, Server, all_photos, call, create, each, stamp, timed
 
 ANIMALS, VISITS, CAMERAS, PHOTOS, IDENTIFIED, FILE_BYTES = 500, 2_000, 50, 10_000, 200, 64 << 20
 VISIT_SECONDS = 20
@@ -20,9 +20,7 @@ def visit(animal, index):
 
 def main():
     rng = random.Random(1)
-    server = start()
-    try:
-        log_in()
+    with Server() as server:
         day = create("/days", {"name": "The big one"})
         animals = each(lambda i: create("/animals", {"name": f"Pet {i}"}), range(ANIMALS))
         order = rng.sample(animals * (VISITS // ANIMALS), VISITS)
@@ -50,9 +48,7 @@ def main():
         each(lambda photo: choose("identification", photo), by_hand)
 
         # All of that is really on the disk.
-        server.kill()
-        server.wait()
-        server = start()
+        server.restart()
 
         found = list(all_photos(day))
         doubtful = [photo["id"] for photo in found if photo["status"] == "doubtful"]
@@ -95,10 +91,7 @@ def main():
         assert call("GET", f"/animals/{animal}/gallery")["photos"] == gallery
         assert call("GET", f"/photos/{photos[0]}/file") == largest
 
-        server.terminate()
-        assert server.wait(30) == 0
-    finally:
-        server.kill()
+        server.shut_down()
 
 
 main()

@@ -2,13 +2,13 @@
 """Opens data that was saved before there were margins, owners, or reviews that keep an identification.
 
 old_data.tar.gz is the data folder as the build of commit 7de6733 left it, with the day of
-src/reviews.tests. Pictures 1, 5 and 9 were identified as Rex. Then 1 was reviewed as Rex and 9 with
-no animals, which in that build withdrew their evidence. Its ADMIN_NAME was admin.
+src/half_hour.tests. Pictures 1, 5 and 9 were identified as Rex. Then 1 was reviewed as Rex and 9
+with no animals, which in that build withdrew their evidence. Its ADMIN_NAME was admin.
 """
 import shutil
 from pathlib import Path
 
-from built_server import OWNER, call, log_in, start
+from built_server import OWNER, Server, all_photos, call, log_in, sorted_as
 
 FIRST = {"name": "admin", "password": "a long password"}
 
@@ -26,7 +26,6 @@ SORTED = {
 
 def check_the_day():
     """Returns the one picture that has an identification."""
-    names = {animal["id"]: animal["name"] for animal in call("GET", "/animals")["animals"]}
     [day] = call("GET", "/days")["days"]
     visits = call("GET", f"/days/{day['id']}/visits")["visits"]
     assert day["margin_ms"] == 0 and len(visits) == 3 and not any("margin_ms" in visit for visit in visits)
@@ -34,28 +33,20 @@ def check_the_day():
     [camera] = call("GET", f"/days/{day['id']}/cameras")["cameras"]
     assert camera["offsets"] == [{"min_ms": -300_000, "max_ms": 299_999}], camera
 
-    photos = call("GET", f"/days/{day['id']}/photos")["photos"]
-    found = {photo["filename"]: (photo["status"], [names[id] for id in photo["animals"]]) for photo in photos}
+    found = sorted_as(day["id"])
     assert found == SORTED, found
-    [identified] = [photo for photo in photos if "identified_as" in photo]
+    [identified] = [photo for photo in all_photos(day["id"]) if "identified_as" in photo]
     return identified
 
 
 def main():
     shutil.unpack_archive(Path(__file__).parent / "old_data.tar.gz")
-    server = start(FIRST)
-
-    def restart(login):
-        server.kill()
-        server.wait()
-        return start(login)
-
-    try:
-        first = log_in(FIRST)
+    with Server(FIRST) as server:
+        first = server.account
         assert first["role"] == "admin"
         identified = check_the_day()
 
-        server = restart(OWNER)
+        server.restart(OWNER)
         assert log_in(OWNER)["role"] == "owner"
         call("DELETE", f"/accounts/{first['id']}", status=204)
         assert check_the_day() == identified
@@ -65,11 +56,9 @@ def main():
         assert call("GET", f"/photos/{identified['id']}")["identified_as"] == identified["animals"]
 
         # The old settings don't bring the removed admin back.
-        server = restart(FIRST)
+        server.restart(FIRST)
         assert [account["name"] for account in call("GET", "/accounts")["accounts"]] == [OWNER["name"]]
         call("POST", "/login", FIRST, 401)
-    finally:
-        server.kill()
 
 
 main()

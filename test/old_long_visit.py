@@ -7,7 +7,7 @@ src/half_hour.tests. Rex's exit was put in 2072. Pictures 1 and 9 were identifie
 import shutil
 from pathlib import Path
 
-from built_server import JPEG, all_photos, call, create, log_in, start
+from built_server import JPEG, Server, call, sorted_as, upload
 
 # Each picture's status and animals, as that build showed them.
 SORTED = {
@@ -19,11 +19,6 @@ SORTED = {
 }
 
 
-def sorted_as(day):
-    names = {animal["id"]: animal["name"] for animal in call("GET", "/animals")["animals"]}
-    return {photo["filename"]: (photo["status"], [names[id] for id in photo["animals"]]) for photo in all_photos(day)}
-
-
 def correct(visit, left_at, status=200):
     form = {"animal": visit["animal"], "entered_at": visit["entered_at"], "left_at": left_at}
     return call("PUT", f"/visits/{visit['id']}", form, status)
@@ -31,7 +26,7 @@ def correct(visit, left_at, status=200):
 
 def work_on_the_day(day, rex, bo):
     [camera] = call("GET", f"/days/{day}/cameras")["cameras"]
-    photo = create(f"/cameras/{camera['id']}/photos?filename=6.jpg&taken_at=2027-03-01T10:06:00", JPEG + b"6")
+    photo = upload(camera["id"], "2027-03-01T10:06:00", JPEG + b"6", "6.jpg")
     call("PUT", f"/photos/{photo}/review", {"animals": []}, 204)
     correct(bo, "2027-03-01T10:19:00Z")
 
@@ -48,16 +43,11 @@ def delete_the_long_visit(day, rex, _bo):
 def main():
     for work in work_on_the_day, delete_the_long_visit:
         shutil.unpack_archive(Path(__file__).parent / "old_long_visit.tar.gz")
-        server = start()
-        try:
-            log_in()
+        with Server():
             [day] = call("GET", "/days")["days"]
             rex, bo, _ = call("GET", f"/days/{day['id']}/visits")["visits"]
             assert rex["left_at"] == "2072-03-01T10:10:00.000Z" and sorted_as(day["id"]) == SORTED
             work(day["id"], rex, bo)
-        finally:
-            server.kill()
-            server.wait()
         shutil.rmtree("data")
 
 

@@ -11,7 +11,7 @@ import tempfile
 from datetime import datetime, timedelta, timezone
 from pathlib import Path
 
-from built_server import JPEG, all_photos, call, log_in, start
+from built_server import JPEG, Server, all_photos, call
 
 README = (Path(__file__).parent.parent / "README.md").read_text()
 COMMANDS = README.split("```sh\n")[1].split("```")[0].replace(":8080", ":" + os.environ["PORT"])
@@ -133,9 +133,7 @@ def main():
         Path(os.environ["SKIP_FILE"]).write_text("README.md's example needs curl and jq")
         sys.exit(0)
 
-    server = start()
-    try:
-        log_in()
+    with Server():
         a_card_that_needs_several_pages()
         a_card_with_mixed_names()
         a_card_with_a_refused_file("IMG_0009.JPG", b"only text")
@@ -145,8 +143,6 @@ def main():
         rng = random.Random(1)
         for unstorable in [], [], [], UNSTORABLE, *([one] for one in UNSTORABLE):
             any_card(rng, unstorable)
-    finally:
-        server.kill()
 
 
 main()

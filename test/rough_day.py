@@ -5,7 +5,7 @@ The script knows what really happened, so it checks every clock and assignment a
 """
 import random
 
-from built_server import JPEG, all_photos, call, create, each, log_in, stamp, start, timed
+from built_server import JPEG, Server, all_photos, call, create, each, stamp, timed
 
 ANIMALS, VISITS, CAMERAS, PHOTOS, IDENTIFIED = 500, 2_000, 50, 10_000, 180
 VISIT_SECONDS, ROUGH_MS = 20, 3_000
@@ -13,9 +13,7 @@ VISIT_SECONDS, ROUGH_MS = 20, 3_000
 
 def main():
     rng = random.Random(1)
-    server = start()
-    try:
-        log_in()
+    with Server():
         day = create("/days", {"name": "A leash in one hand"})
         animals = each(lambda i: create("/animals", {"name": f"Pet {i}"}), range(ANIMALS))
         order = rng.sample(animals * (VISITS // ANIMALS), VISITS)
@@ -75,8 +73,6 @@ def main():
         assert timed("refusing to publish", "PUT", f"/days/{day}/publication", status=409)["error"] == "contradictory_clock"
         set_margin(ROUGH_MS)
         timed("publishing", "PUT", f"/days/{day}/publication")
-    finally:
-        server.kill()
 
 
 main()
