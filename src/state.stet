@@ -1,4 +1,4 @@
-// The stored data. The rules that every change to it follows are in store_rules.stet.
+// The stored data, and the list of the rules that every change to it follows.
 import error
 import server/attachments
 import server/saved_state { Tx }
@@ -126,5 +126,21 @@ pub State is saved_state.Stored {
   keeps_members = true
   keeps_files = true
 
-  fn rules(before: State, after: State, edit tx: Tx) { store_rules.check(before, after, edit tx) }
+  // The numbers are those in NOTES.md.
+  fn rules(before: State, after: State, edit tx: Tx) {
+    store_rules.corrections_keep_choices(before, after, edit tx)          // rule 3
+    store_rules.visits_are_short(before, after, edit tx)                  // rule 12
+    store_rules.only_staff_overrule(before, after, edit tx)               // rule 5
+    store_rules.only_staff_change_published_days(before, after, edit tx)  // rule 5
+    store_rules.pictures_stay_as_uploaded(before, after, edit tx)         // rule 6
+    store_rules.only_staff_remove_pictures(before, after, edit tx)        // rule 6
+    store_rules.cameras_stay_with_their_day(before, after, edit tx)       // rule 1
+    store_rules.guard_quotas(before, after, edit tx)
+
+    // These are only proved. Checking the first would sort the whole day a second time.
+    if not tx.skips_proof {
+      proved require store_rules.only_ready_days_are_published(before, after)  // rule 4
+      proved require store_rules.reviews_only_cut(before, after)               // rule 8
+    }
+  }
 }

@@ -1,29 +1,12 @@
-// The rules that every change to the stored data follows. The numbers are those in NOTES.md.
+// The rules that every change to the stored data follows. `State.rules` lists them.
 // A `keeps_rule` is proved of every route, and is checked again at each change.
 import server/saved_state { Tx }
 import ./access
 import ./facts
 import ./state { State }
 
-pub fn check(before: State, after: State, edit tx: Tx) {
-  corrections_keep_choices(before, after, edit tx)          // rule 3
-  visits_are_short(before, after, edit tx)                  // rule 12
-  only_staff_overrule(before, after, edit tx)               // rule 5
-  only_staff_change_published_days(before, after, edit tx)  // rule 5
-  pictures_stay_as_uploaded(before, after, edit tx)         // rule 6
-  only_staff_remove_pictures(before, after, edit tx)        // rule 6
-  cameras_stay_with_their_day(before, after, edit tx)       // rule 1
-  guard_quotas(before, after, edit tx)
-
-  // These are only proved. Checking the first would sort the whole day a second time.
-  if not tx.skips_proof {
-    proved require only_ready_days_are_published(before, after)  // rule 4
-    proved require reviews_only_cut(before, after)               // rule 8
-  }
-}
-
 // Changing a day's margin counts as correcting its log.
-fn corrections_keep_choices(before: State, after: State, edit tx: Tx) {
+pub fn corrections_keep_choices(before: State, after: State, edit tx: Tx) {
   State { days, visits, photos, .. } = after
 
   log_is_unchanged = visits.all_changes(before.visits, (_, was, now) => was == now)
@@ -38,7 +21,7 @@ fn corrections_keep_choices(before: State, after: State, edit tx: Tx) {
 }
 
 // A longer one that's already saved stays until it's corrected, so this isn't part of Stay.
-fn visits_are_short(before: State, after: State, edit tx: Tx) {
+pub fn visits_are_short(before: State, after: State, edit tx: Tx) {
   State { visits, .. } = after
 
   all_short = visits.all_changes(before.visits, (_, _, now) => {
@@ -51,7 +34,7 @@ fn visits_are_short(before: State, after: State, edit tx: Tx) {
 }
 
 // This also keeps anyone from choosing in another's name.
-fn only_staff_overrule(before: State, after: State, edit tx: Tx) {
+pub fn only_staff_overrule(before: State, after: State, edit tx: Tx) {
   State { photos, .. } = after
 
   by_the_right_person = photos.all_changes(before.photos, (_, was, now) => {
@@ -64,7 +47,7 @@ fn only_staff_overrule(before: State, after: State, edit tx: Tx) {
   proved require kept_owners
 }
 
-fn only_staff_change_published_days(before: State, after: State, edit tx: Tx) {
+pub fn only_staff_change_published_days(before: State, after: State, edit tx: Tx) {
   State { animals: _, days, visits, cameras, photos } = after
 
   only_unpublished = days.all_changes(
@@ -97,7 +80,7 @@ fn are_unpublished(state: State, old_day: Str?, new_day: Str?) -> Bool {
 }
 
 // A repeated upload replaces the stored copy, so this compares the hash and not the file.
-fn pictures_stay_as_uploaded(before: State, after: State, edit tx: Tx) {
+pub fn pictures_stay_as_uploaded(before: State, after: State, edit tx: Tx) {
   State { photos, .. } = after
 
   as_uploaded = photos.all_changes(before.photos, (_, was, now) => {
@@ -111,7 +94,7 @@ fn pictures_stay_as_uploaded(before: State, after: State, edit tx: Tx) {
 }
 
 // It takes a change of its own, so a picture can't be lost as a side effect of some other work.
-fn only_staff_remove_pictures(before: State, after: State, edit tx: Tx) {
+pub fn only_staff_remove_pictures(before: State, after: State, edit tx: Tx) {
   State { animals, days, visits, cameras, photos } = after
 
   none_removed = photos.all_changes(before.photos, (_, _, now) => now is not none)
@@ -128,7 +111,7 @@ fn only_staff_remove_pictures(before: State, after: State, edit tx: Tx) {
 }
 
 // Otherwise one day's identifications could be held against another's log.
-fn cameras_stay_with_their_day(before: State, after: State, edit tx: Tx) {
+pub fn cameras_stay_with_their_day(before: State, after: State, edit tx: Tx) {
   State { cameras, photos, .. } = after
 
   cameras_stay =
@@ -144,7 +127,7 @@ fn cameras_stay_with_their_day(before: State, after: State, edit tx: Tx) {
 }
 
 // A request may break these, and then gets 409 with the message.
-fn guard_quotas(before: State, after: State, edit tx: Tx) {
+pub fn guard_quotas(before: State, after: State, edit tx: Tx) {
   State { visits, cameras, photos, .. } = after
 
   log_has_room = visits.all_new_values(
@@ -188,7 +171,7 @@ fn guard_quotas(before: State, after: State, edit tx: Tx) {
   )
 }
 
-spec fn only_ready_days_are_published(before: State, after: State) -> Bool {
+pub spec fn only_ready_days_are_published(before: State, after: State) -> Bool {
   every day: Text {
     if facts.is_published(after, day) and not facts.is_published(before, day) {
       not facts.needs_review(after, day) and not facts.is_held_back_by_clock(after, day)
@@ -197,7 +180,7 @@ spec fn only_ready_days_are_published(before: State, after: State) -> Bool {
 }
 
 // A new review takes from an identification just the animals that it disagrees with, and adds none.
-spec fn reviews_only_cut(before: State, after: State) -> Bool {
+pub spec fn reviews_only_cut(before: State, after: State) -> Bool {
   every id: Text, animal: Text {
     if after.photos.row(id) is some(now)
         and now.choice is some(review)
