@@ -311,7 +311,7 @@ Only tested:
 
 src/model.tests compares the running server with a plain model of a day, through random work.
 test/largest_day.py takes a day of 10,000 pictures through the built server, where sorting them all
-takes under 0.2 s. test/rough_day.py checks as large a day against the truth, with a log that's seconds
+takes under 0.2 s. test/largest_rough_log.py checks as large a day against the truth, with a log that's seconds
 off. test/largest_card.py leaves out 9,991 pictures in one request, which takes about 0.1 s.
 test/crowded_log.py tries a log that's made to be slow to sort, and test/old_data.py and
 test/old_long_visit.py open data that earlier builds saved. test/readme_day.py runs the commands under

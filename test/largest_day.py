@@ -1,96 +1,83 @@
 #!/usr/bin/env python3
-"""Takes the largest day that the quotas allow through the built server, from log to gallery.
-
-The script knows each camera's real error, so it checks every assignment against the truth.
-"""
+"""Takes the largest day that the quotas allow through the built server, from log to gallery."""
 import hashlib
 import random
 from pathlib import Path
 
-from built_server import JPEG, Server, all_photos, call, create, each, stamp, timed
+from built_server import JPEG, Server, all_photos, call, stamp, timed
+from large_day import CAMERAS, PHOTOS, VISIT_SECONDS, VISITS, LargeDay
 
-ANIMALS, VISITS, CAMERAS, PHOTOS, IDENTIFIED, FILE_BYTES = 500, 2_000, 50, 10_000, 200, 64 << 20
-VISIT_SECONDS = 20
+IDENTIFIED, FILE_BYTES = 200, 64 << 20
 
 
-def visit(animal, index):
-    times = {"entered_at": index * VISIT_SECONDS, "left_at": (index + 1) * VISIT_SECONDS}
-    return {"animal": animal, **{name: stamp(at) + "Z" for name, at in times.items()}}
+def the_log_is_full(day):
+    entered, left = (stamp(n * VISIT_SECONDS) + "Z" for n in (VISITS, VISITS + 1))
+    call("POST", f"{day.path}/visits", {"animal": day.animals[0], "entered_at": entered, "left_at": left}, 409)
+
+
+def most_pictures_are_sorted(day):
+    """Returns the doubtful ones."""
+    doubtful = day.check_pictures()
+    print(f"{len(doubtful)} of {PHOTOS} pictures are doubtful")
+    assert 0 < len(doubtful) < PHOTOS // 10
+    assert day.tally()["doubtful"] == len(doubtful)
+    assert len(timed("the log", "GET", f"{day.path}/visits")["visits"]) == VISITS
+    day.check_clocks()
+    return doubtful
+
+
+def confirming_changes_no_clock_and_frees_no_quota(day, by_hand):
+    reports, doubtful = day.reports(), day.tally()["doubtful"]
+    day.review(by_hand)
+    assert day.reports() == reports and day.tally()["doubtful"] == doubtful
+    assert {photo["id"] for photo in all_photos(day.id) if "identified_as" in photo} == set(by_hand)
+    call("PUT", f"/photos/{day.photos[-IDENTIFIED]}/identification", {"animals": [day.animals[0]]}, 409)
+
+
+def it_is_published_once_reviewed(day, doubtful):
+    call("PUT", f"{day.path}/publication", status=409)
+    day.review(doubtful)
+    assert timed("the empty queue", "GET", f"{day.path}/photos?status=doubtful")["photos"] == []
+    timed("publishing", "PUT", f"{day.path}/publication")
+
+
+def a_gallery_has_its_files(day, animal):
+    gallery = timed("a gallery", "GET", f"/animals/{animal}/gallery")["photos"]
+    assert {photo["id"] for photo in gallery} == {photo for photo in day.photos if day.truth[photo] == animal}
+    for photo in gallery:
+        assert hashlib.sha256(call("GET", photo["url"])).hexdigest() == photo["sha256"]
+    assert timed("the largest file", "GET", f"/animals/{animal}/gallery/{day.photos[0]}") == day.first_file
+
+
+def sending_every_card_again_restores_a_lost_file(day, animal):
+    """The day already has as many pictures as it may."""
+    gallery = call("GET", f"/animals/{animal}/gallery")["photos"]
+    max(Path("data/blobs").iterdir(), key=lambda file: file.stat().st_size).unlink()
+    call("GET", f"/photos/{day.photos[0]}/file", status=503)
+    assert day.upload_all(200) == day.photos
+    assert call("GET", f"/animals/{animal}/gallery")["photos"] == gallery
+    assert call("GET", f"/photos/{day.photos[0]}/file") == day.first_file
 
 
 def main():
     rng = random.Random(1)
     with Server() as server:
-        day = create("/days", {"name": "The big one"})
-        animals = each(lambda i: create("/animals", {"name": f"Pet {i}"}), range(ANIMALS))
-        order = rng.sample(animals * (VISITS // ANIMALS), VISITS)
-        each(lambda i: create(f"/days/{day}/visits", visit(order[i], i)), range(VISITS))
-        call("POST", f"/days/{day}/visits", visit(animals[0], VISITS), 409)
-        cameras = [create(f"/days/{day}/cameras", {"name": f"Camera {i}"}) for i in range(CAMERAS)]
-        errors = [rng.randint(-10**8, 10**8) for _ in cameras]
+        day = LargeDay(rng)
+        the_log_is_full(day)
 
-        # Each camera takes 100 pictures, and the first takes all the rest too.
-        shots = [(i % CAMERAS if i < 100 * CAMERAS else 0, rng.randrange(VISITS * VISIT_SECONDS)) for i in range(PHOTOS)]
+        # Each camera takes 100 pictures. The first takes all the rest too, and fills its quota of identifications.
         largest = JPEG + rng.randbytes(FILE_BYTES - len(JPEG))
+        day.take_pictures(lambda i: i % CAMERAS if i < 100 * CAMERAS else 0, first_file=largest)
+        by_hand = day.photos[: 10 * CAMERAS] + day.photos[10 - IDENTIFIED :]
+        day.identify(by_hand)
+        server.restart()  # All of that is really on the disk.
 
-        def upload(i, status=201):
-            camera, at = shots[i]
-            path = f"/cameras/{cameras[camera]}/photos?filename=IMG.JPG&taken_at={stamp(at + errors[camera])}"
-            return call("POST", path, largest if i == 0 else JPEG + str(i).encode(), status)["id"]
-
-        photos = each(upload, range(PHOTOS))
-        truth = {photo: order[at // VISIT_SECONDS] for photo, (_, at) in zip(photos, shots)}
-
-        def choose(kind, photo):
-            call("PUT", f"/photos/{photo}/{kind}", {"animals": [truth[photo]]}, 200 if kind == "identification" else 204)
-
-        by_hand = photos[: 10 * CAMERAS] + photos[10 - IDENTIFIED :]
-        each(lambda photo: choose("identification", photo), by_hand)
-
-        # All of that is really on the disk.
-        server.restart()
-
-        found = list(all_photos(day))
-        doubtful = [photo["id"] for photo in found if photo["status"] == "doubtful"]
-        print(f"{len(doubtful)} of {len(found)} pictures are doubtful")
-        assert len(found) == PHOTOS and 0 < len(doubtful) < PHOTOS // 10
-        for photo in found:
-            if photo["status"] == "doubtful":
-                assert truth[photo["id"]] in photo["candidates"], photo
-            else:
-                assert photo["animals"] == [truth[photo["id"]]], photo
-
-        reports = timed("the cameras", "GET", f"/days/{day}/cameras")["cameras"]
-        for report, error in zip(reports, errors, strict=True):
-            assert any(span["min_ms"] <= -1000 * error <= span["max_ms"] for span in report["offsets"])
-
-        # Confirming the identified pictures changes no clock, and frees none of the first camera's quota.
-        each(lambda photo: choose("review", photo), by_hand)
-        assert call("GET", f"/days/{day}/cameras")["cameras"] == reports
-        assert {photo["id"] for photo in all_photos(day) if "identified_as" in photo} == set(by_hand)
-        call("PUT", f"/photos/{photos[-IDENTIFIED]}/identification", {"animals": [animals[0]]}, 409)
-
-        assert len(timed("the log", "GET", f"/days/{day}/visits")["visits"]) == VISITS
-        assert timed("the tally", "GET", f"/days/{day}")["photos"]["doubtful"] == len(doubtful)
-        call("PUT", f"/days/{day}/publication", status=409)
-        each(lambda photo: choose("review", photo), doubtful)
-        assert timed("the empty queue", "GET", f"/days/{day}/photos?status=doubtful")["photos"] == []
-        timed("publishing", "PUT", f"/days/{day}/publication")
-
-        animal = truth[photos[0]]
-        gallery = timed("a gallery", "GET", f"/animals/{animal}/gallery")["photos"]
-        assert {photo["id"] for photo in gallery} == {photo for photo in photos if truth[photo] == animal}
-        for photo in gallery:
-            assert hashlib.sha256(call("GET", photo["url"])).hexdigest() == photo["sha256"]
-        assert timed("the largest file", "GET", f"/animals/{animal}/gallery/{photos[0]}") == largest
-
-        # With the day's quota full, sending every card again restores a file that's lost.
-        max(Path("data/blobs").iterdir(), key=lambda file: file.stat().st_size).unlink()
-        call("GET", f"/photos/{photos[0]}/file", status=503)
-        assert each(lambda i: upload(i, 200), range(PHOTOS)) == photos
-        assert call("GET", f"/animals/{animal}/gallery")["photos"] == gallery
-        assert call("GET", f"/photos/{photos[0]}/file") == largest
-
+        doubtful = most_pictures_are_sorted(day)
+        confirming_changes_no_clock_and_frees_no_quota(day, by_hand)
+        it_is_published_once_reviewed(day, doubtful)
+        animal = day.truth[day.photos[0]]
+        a_gallery_has_its_files(day, animal)
+        sending_every_card_again_restores_a_lost_file(day, animal)
         server.shut_down()
 
 
