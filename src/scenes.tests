@@ -42,9 +42,10 @@ pub data PhotoDay {
 
 pub fn PhotoDay.new() -> PhotoDay {
   staff = person("stella", "staff")
+  expect add_account(staff, "vera", "volunteer").status() == 201
   PhotoDay {
     staff,
-    volunteer: person("vera", "volunteer"),
+    volunteer: log_in("vera"),
     id: created_id(staff.post("/days", named("Spring"))),
     rex: created_id(staff.post("/animals", named("Rex"))),
     bo: created_id(staff.post("/animals", named("Bo"))),
